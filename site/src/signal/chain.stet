@@ -1,0 +1,54 @@
+// An audio path is a chain of stages, each of which is a block or a split into parallel chains.
+import ./filter { Decibels, Filter }
+import ./timing { Length, Samples }
+
+// Every block, split, branch and join has an id of its own. It also names the point in the path
+// that comes just after that part.
+pub type Id = Int
+
+pub type Effect =
+  | gain(Decibels)
+  | scale(F64)
+  | invert
+  | mute
+  | delay(samples: Samples, typed: Length)
+  | filter(Filter)
+
+pub data Block { id: Id, effect: Effect, caption: Text = "" }
+pub data Branch { id: Id, name: Text, chain: List<Stage> }
+pub type Stage = block(Block) | split(id: Id, branches: List<Branch>, join: Id)
+
+// The delay that's declared. A filter also holds sound back, by a time that depends on the pitch,
+// but that isn't counted.
+pub fn Block.delay(self) -> Samples {
+  claim result == if @effect is :delay(samples, _) { samples } else { 0 }
+
+  match @effect {
+    :delay(samples, _) => samples
+    :gain(_) | :scale(_) | :invert | :mute | :filter(_) => 0
+  }
+}
+
+// The point at which the signal leaves this stage.
+pub fn Stage.exit(self) -> Id {
+  match self {
+    :block(block) => block.id
+    :split(_, _, join) => join
+  }
+}
+
+// All that lies between the input and a point, as a chain of its own. A point inside a branch
+// doesn't hear the branches beside it. It's none if the chain has no such point.
+pub fn upstream(chain: [Stage], point: Id) -> List<Stage>? {
+  for i, stage in chain {
+    if stage.exit() == point { return chain[..=i] }
+    :split(id, branches, _) = stage else continue
+    if id == point { return chain[..i] }
+    for branch in branches {
+      if branch.id == point { return chain[..i] }
+      if upstream(branch.chain, point) is some(inside) { return chain[..i] + inside }
+    }
+  }
+
+  none
+}
