@@ -1,0 +1,94 @@
+// Reads the amounts that follow a phrase's first word, such as "1.5 kHz" and "q 2".
+import ./phrases { Phrase, Problem, Span, blank }
+
+pub table Measure | noun: Str {
+  hertz           | "frequency"
+  decibels        | "gain in dB"
+  factor          | "factor"
+  milliseconds    | "time"
+  samples         | "count of samples"
+  quality         | "q"
+  order           | "order"
+  crossover       | "lr order"
+}
+
+// The span covers the number and its unit.
+pub data Amount { measure: Measure, number: F64, span: Span }
+
+pub fn Amount.problem(self, message: Str) -> Problem { Problem { span: @span, message } }
+
+// A token is a run of digits and signs, or of anything else. Its text is in lower case.
+pub data Token { text: Text, span: Span }
+
+const numeric = ascii_set("0123456789.+-")
+const word_ends = ascii_set("0123456789.+- \t")
+
+pub fn tokens(phrase: Phrase) -> List<Token> {
+  text = phrase.text.lower_ascii()
+  var found = List<Token>(), at = 0
+  while at < text.size {
+    end = if numeric.has(text[at]) {
+      text.bytes.skip(at, numeric)
+    } else {
+      at + (text.bytes[at..].find_in(word_ends) else text.size - at)
+    }
+
+    span = Span { ..phrase.span, start: phrase.span.start + at, end: phrase.span.start + end }
+    found.push(Token { text: text[at..end], span })
+    at = text.bytes.skip(end, blank)
+  }
+
+  found
+}
+
+table word_before_number(word: Str) -> Measure? {
+  "q"     => :quality
+  "order" => :order
+  "lr"    => :crossover
+  "x"     => :factor
+  else    => none
+}
+
+table word_after_number(word: Str) -> Measure? {
+  "hz" or "khz" or "k"  => :hertz
+  "db"                  => :decibels
+  "x"                   => :factor
+  "ms"                  => :milliseconds
+  "sample" or "samples" => :samples
+  else                  => none
+}
+
+// With `starts_in_hertz`, the first number needs no unit.
+pub fn amounts(words: [Token], starts_in_hertz: Bool) -> List<Amount> {
+  var found = List<Amount>(), at = 0
+  while at < words.size {
+    word = words[at]
+    if words.get(at + 1) is some(next) and pair(word, next) is some(amount) {
+      found.push(amount)
+      at += 2
+      continue
+    }
+
+    number = word.text.to_float()
+      else fail Problem { span: word.span, message: "“{word.text}” can't be read here." }
+    if at > 0 or not starts_in_hertz {
+      fail Problem { span: word.span, message: "{word.text} needs a unit that fits." }
+    }
+
+    found.push(Amount { measure: :hertz, number, span: word.span })
+    at += 1
+  }
+
+  found
+}
+
+fn pair(first: Token, second: Token) -> Amount? {
+  span = Span { ..first.span, end: second.span.end }
+  if word_before_number(first.text) is some(measure) {
+    return Amount { measure, number: try second.text.to_float(), span }
+  }
+
+  // Multiplying by 1000 would round twice, and could push a frequency past half the rate.
+  digits: Text = if second.text.starts_with("k") { "{first.text}e3" } else { first.text }
+  Amount { measure: try word_after_number(second.text), number: try digits.to_float(), span }
+}

@@ -1,0 +1,60 @@
+// Cuts a sketch's text into phrases, and remembers where each was written. A phrase ends at a line
+// break, at ">" or "->", or at the colon after a branch's name.
+
+// `start` and `end` count bytes from the start of the text, and `line` counts from 1.
+pub data Span { line: Size, start: Size, end: Size }
+
+pub data Problem { span: Span, message: Text }
+
+// The comment on a line is the caption of its last phrase.
+pub data Phrase { text: Text, span: Span, is_name: Bool, caption: Text = "" }
+
+pub fn Phrase.problem(self, message: Str) -> Problem { Problem { span: @span, message } }
+
+pub fn phrases(text: Str) -> List<Phrase> {
+  var found = List<Phrase>(), start = 0
+  for index, line in text.split('\n').list() {
+    (code, comment) = line.cut('#')
+    var on_line = phrases_in(code, index + 1, start)
+    if edit on_line.last() is some(last) { last.caption = comment?.trim() else "" }
+    found.append(on_line)
+    start += line.size + 1
+  }
+
+  found
+}
+
+fn phrases_in(code: Str, line: Size, line_start: Size) -> List<Phrase> {
+  // This keeps every byte where it was.
+  plain = code.replace("->", " >")
+  var found = List<Phrase>(), from = 0
+  for at in 0..=plain.size {
+    if at < plain.size and plain[at] is not ('>' | ':') { continue }
+    piece = plain[from..at].trim_start()
+    text = piece.trim_end()
+    is_name = at < plain.size and plain[at] == ':'
+    start = line_start + at - piece.size
+    end = if is_name { line_start + at + 1 } else { start + text.size }
+    if end > start {
+      found.push(Phrase { text, span: Span { line, start, end }, is_name })
+    }
+
+    from = at + 1
+  }
+
+  found
+}
+
+// The offset at which the line that holds `offset` begins.
+pub fn line_start(text: Str, offset: Size) -> Size {
+  if text.first_bytes(offset).find_last('\n') is some(at) { at + 1 } else { 0 }
+}
+
+// The index of the last span that begins at or before the cursor. A cursor in a line's indent
+// belongs to the phrase that follows it.
+pub fn span_at(spans: [Span], text: Str, cursor: Size) -> Int? {
+  indent_end = text.bytes.skip(line_start(text, cursor), blank)
+  spans.find_last_where(span => span.start <= max(cursor, indent_end))
+}
+
+pub const blank = ascii_set(" \t")
