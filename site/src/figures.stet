@@ -1,0 +1,40 @@
+// How numbers are written for people.
+import ./signal/timing { Rate, milliseconds }
+
+pub type Places = Int where 0 <= it <= 9
+
+// At most `places` decimals, with no zeros at the end. The notation can read this back.
+pub fn plain(number: F64, places: Places) -> Text {
+  var text = number.to_fixed(places)
+  while text.has('.') and (text.ends_with("0") or text.ends_with(".")) {
+    text.truncate(text.size - 1)
+  }
+
+  if text == "-0" { "0" } else { text }
+}
+
+pub fn signed(number: F64, places: Places) -> Text {
+  digits = plain(number.abs(), places)
+  if digits == "0" { digits } else if number < 0.0 { "−{digits}" } else { "+{digits}" }
+}
+
+pub fn three_digits(number: F64) -> F64 {
+  step = 10.0.pow(number.log10().floor() - 2.0)
+  (number / step).round() * step
+}
+
+pub fn hertz(frequency: F64) -> Text {
+  if frequency < 1000.0 { "{plain(frequency, 3)} Hz" } else { "{plain(frequency / 1000.0, 6)} kHz" }
+}
+
+pub fn decibels(level: F64) -> Text { "{signed(level, 1)} dB" }
+
+pub fn samples(count: Int) -> Text { count.with_noun("sample", "samples") }
+
+pub fn time(count: Int, rate: Rate) -> Text { "{plain(milliseconds(count, rate), 3)} ms" }
+
+expect plain(100.0, 2) == "100" and plain(0.7071, 2) == "0.71" and plain(-0.001, 1) == "0"
+expect decibels(6.02) == "+6 dB" and decibels(-3.25001) == "−3.3 dB" and decibels(-0.01) == "0 dB"
+expect hertz(125.0) == "125 Hz" and hertz(22_050.0) == "22.05 kHz"
+expect hertz(three_digits(1234.5)) == "1.23 kHz" and hertz(three_digits(62.54)) == "62.5 Hz"
+expect samples(1) == "1 sample" and time(309, 44_100) == "7.007 ms"

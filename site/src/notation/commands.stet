@@ -1,0 +1,109 @@
+// A command is a word and its amounts. This checks each amount, and gives the command its meaning.
+import ../figures
+import ../signal/chain { Effect }
+import ../signal/filter { Decibels, Filter, Order, Quality, Shape, Slope, Tuning }
+import ../signal/timing { Length, Nanoseconds, Rate, Samples, half_rate }
+import ./amounts { Amount, amounts, tokens }
+import ./phrases { Phrase, Problem, Span }
+import ./words { Slot, Word, slot_for }
+
+pub data Command { word: Word, span: Span, amounts: Map<Slot, Amount> }
+
+pub fn read_command(phrase: Phrase) -> Command {
+  words = tokens(phrase)
+  word = Word.from_name(words[0].text) else fail phrase.problem(unknown(words[0].text))
+  given = amounts(words[1..], slot_for(word, :hertz) is not none) catch problem {
+    fail Problem { ..problem, message: "{problem.message} Try “{word.example}”." }
+  }
+
+  var slots = Map<Slot, Amount>()
+  for amount in given {
+    slot = slot_for(word, amount.measure) else fail amount.problem(
+      "“{word.name}” takes no {amount.measure.noun}. Try “{word.example}”."
+    )
+    if slots.get(slot) is some(earlier) {
+      fail amount.problem("This {word.name} already has its {earlier.measure.noun}.")
+    }
+
+    slots[slot] = amount
+  }
+
+  Command { word, span: phrase.span, amounts: slots }
+}
+
+fn unknown(typed: Str) -> Text {
+  fallback = Word.all.first_where(word => word.name.starts_with(typed.first_bytes(2)))
+  match Word.all.first_where(word => word.name.starts_with(typed)) else fallback {
+    some(word) => "“{typed}” isn't in the notation. Try “{word.example}”."
+    none => "“{typed}” isn't in the notation. A branch's name ends in a colon."
+  }
+}
+
+fn Command.needed(self, slot: Slot) -> Amount {
+  @amounts.get(slot) else fail Problem {
+    span: @span,
+    message: "This {@word.name} is unfinished. Try “{@word.example}”.",
+  }
+}
+
+pub fn Command.rate(self) -> Rate {
+  amount = @needed(:size)
+  if whole(amount) is some(hertz) and Rate.of(hertz) is some(rate) { return rate }
+  fail amount.problem("The rate is a whole number of hertz, from 8 kHz to 192 kHz.")
+}
+
+pub fn Command.length(self) -> Length {
+  amount = @needed(:size)
+  if amount.number < 0.0 { fail amount.problem("A {@word.name} can't be negative.") }
+  too_long = amount.problem("A {@word.name} is at most 10000 ms, or 1920000 samples.")
+  if amount.measure == :milliseconds {
+    return :time(Nanoseconds.of((amount.number * 1e6).round().to_int_clamped()) else fail too_long)
+  }
+
+  count = whole(amount) else fail amount.problem("Samples come in whole numbers.")
+  :samples(Samples.of(count) else fail too_long)
+}
+
+pub fn Command.gain(self) -> Effect {
+  amount = @needed(:size)
+  if amount.measure == :decibels { return :gain(decibels(amount)) }
+  if amount.number.abs() > 1e6 { fail amount.problem("A factor is at most a million.") }
+  :scale(amount.number)
+}
+
+pub fn Command.filter(self, shape: Shape, rate: Rate) -> Effect {
+  frequency = @needed(:size)
+  var tuning = Tuning { shape, hertz: frequency.number }
+  if slot_for(@word, :decibels) is some(slot) { tuning.decibels = decibels(@needed(slot)) }
+  if @amounts.get(:slope) is some(amount) { tuning.slope = slope(amount) }
+  tuned = Filter(tuning, rate) catch reason {
+    fail frequency.problem(match reason {
+      :too_low => "A filter is tuned to 1 Hz or more."
+      :beyond_half_rate => "Refused: {figures.hertz(tuning.hertz)} is beyond {figures.hertz(half_rate(rate))}, which is half the sample rate."
+    })
+  }
+
+  :filter(tuned)
+}
+
+fn slope(amount: Amount) -> Slope {
+  if amount.measure == :quality {
+    return :quality(Quality.of(amount.number) else fail amount.problem("A q is from 0.1 to 100."))
+  }
+
+  order = if whole(amount) is some(number) { Order.of(number) } else { none }
+  if amount.measure == :order {
+    return :butterworth(order else fail amount.problem("An order is a whole number from 1 to 8."))
+  }
+
+  if order is some(even) and even % 2 == 0 { return :linkwitz_riley(even / 2) }
+  fail amount.problem("A Linkwitz-Riley filter is lr2, lr4, lr6 or lr8.")
+}
+
+fn decibels(amount: Amount) -> Decibels {
+  Decibels.of(amount.number) else fail amount.problem("A gain is from -120 dB to 120 dB.")
+}
+
+fn whole(amount: Amount) -> Int? {
+  if amount.number == amount.number.floor() { amount.number.to_int_clamped() } else { none }
+}

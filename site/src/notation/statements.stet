@@ -1,0 +1,43 @@
+// What one phrase says, apart from the phrases round it.
+import ../signal/chain { Effect }
+import ../signal/timing { Length, Rate }
+import ./commands { read_command }
+import ./phrases { Phrase }
+
+pub type Statement = rate(Rate) | budget(Length) | split | branch(Text) | join | block(Effect)
+
+pub fn read_statement(phrase: Phrase, rate: Rate) -> Statement {
+  // However a filter is written, it isn't let through if it's tuned beyond half this rate.
+  claim if succeeds and result is :block(:filter(tuned)) { tuned.tuning.hertz <= F64(rate) / 2.0 }
+
+  if phrase.is_name {
+    if phrase.text.is_empty() {
+      fail phrase.problem("Put the branch's name before the colon.")
+    }
+
+    return :branch(phrase.text)
+  }
+
+  command = read_command(phrase)
+  match command.word {
+    :rate => :rate(command.rate())
+    :budget => :budget(command.length())
+    :split => :split
+    :join => :join
+    :gain => :block(command.gain())
+    :invert => :block(:invert)
+    :mute => :block(:mute)
+    :delay => {
+      typed = command.length()
+      :block(:delay(typed.as_delay(rate), typed))
+    }
+    :lowpass => :block(command.filter(:lowpass, rate))
+    :highpass => :block(command.filter(:highpass, rate))
+    :bandpass => :block(command.filter(:bandpass, rate))
+    :notch => :block(command.filter(:notch, rate))
+    :allpass => :block(command.filter(:allpass, rate))
+    :peak => :block(command.filter(:peak, rate))
+    :lowshelf => :block(command.filter(:lowshelf, rate))
+    :highshelf => :block(command.filter(:highshelf, rate))
+  }
+}

@@ -1,0 +1,63 @@
+import ../signal/filter { Tuning }
+import ./phrases { phrases }
+import ./words { Word }
+
+fn said(text: Str) -> Statement { read_statement(phrases(text)[0], 16_000) }
+
+fn tuning(text: Str) -> Tuning? {
+  if said(text) is :block(:filter(tuned)) { tuned.tuning } else { none }
+}
+
+fn complaint(text: Str) -> Text {
+  _ = said(text) catch problem { return problem.message }
+  ""
+}
+
+test "each word's example reads, and a filter has the shape that it names" (word: Word) {
+  expect complaint(word.example) == ""
+  if tuning(word.example) is some(found) { expect found.shape.name == word.name }
+}
+
+test "amounts reach their places" {
+  expect said("Rate 44.1k") == :rate(44_100)
+  expect said("budget 6.1 ms") == :budget(:time(6_100_000))
+  expect said("gain -6 dB") == :block(:gain(-6.0))
+  expect said("gain -1x") == :block(:scale(-1.0))
+  expect said("delay 0.1 ms") == :block(:delay(2, :time(100_000)))
+  expect said("delay 3 samples") == :block(:delay(3, :samples(3)))
+  expect tuning("peak q 2 9 dB 3 kHz")
+    == Tuning { shape: :peak, hertz: 3000.0, slope: :quality(2.0), decibels: 9.0 }
+  expect tuning("lowpass 500 lr6")?.slope == :linkwitz_riley(3)
+  expect tuning("highpass 500 order 5")?.slope == :butterworth(5)
+}
+
+test "a filter may be tuned up to half the rate, and no further" {
+  expect complaint("notch 8 kHz") == ""
+  expect complaint("notch 8001")
+    == "Refused: 8.001 kHz is beyond 8 kHz, which is half the sample rate."
+  expect complaint("notch -5 Hz") == "A filter is tuned to 1 Hz or more."
+}
+
+test "a mistake gets a sentence that helps" {
+  expect complaint("lowsh") == "“lowsh” isn't in the notation. Try “lowshelf 500 Hz -6 dB”."
+  expect complaint("dealy 2 ms") == "“dealy” isn't in the notation. Try “delay 2 ms”."
+  expect complaint("vent") == "“vent” isn't in the notation. A branch's name ends in a colon."
+  expect complaint("delay 5") == "5 needs a unit that fits. Try “delay 2 ms”."
+  expect complaint("peak 1k") == "This peak is unfinished. Try “peak 2.7 kHz 12 dB q 2”."
+  expect complaint("notch 1k order 3") == "“notch” takes no order. Try “notch 3 kHz q 8”."
+  expect complaint("lowpass 1k q 2 lr4") == "This lowpass already has its q."
+  expect complaint(":") == "Put the branch's name before the colon."
+}
+
+test "amounts are kept in range" {
+  expect complaint("delay 1.5 samples") == "Samples come in whole numbers."
+  expect complaint("delay -1 ms") == "A delay can't be negative."
+  expect complaint("budget {"9".repeat(30)} {each("ms", "samples")}")
+    .starts_with("A budget is at most")
+  expect complaint(each("rate 7999", "rate 16000.5")).starts_with("The rate is a whole number")
+  expect complaint("gain 121 dB") == "A gain is from -120 dB to 120 dB."
+  expect complaint("gain 1000001x") == "A factor is at most a million."
+  expect complaint("lowpass 1k q 0") == "A q is from 0.1 to 100."
+  expect complaint("lowpass 1k order 9") == "An order is a whole number from 1 to 8."
+  expect complaint("lowpass 1k lr3") == "A Linkwitz-Riley filter is lr2, lr4, lr6 or lr8."
+}
