@@ -1,0 +1,3 @@
+rate 16 kHz
+budget 6 ms
+

@@ -1,0 +1,99 @@
+// Reads a whole sketch, or says all that's wrong with it.
+import ../signal/chain { Block, Id, Stage }
+import ../signal/routes { count_routes, most_routes }
+import ../signal/timing { Length, Rate }
+import ./nesting { Misplaced, Nesting }
+import ./phrases { Phrase, Problem, Span, phrases }
+import ./statements { read_statement }
+
+const usual_rate = 16_000
+
+// Everything is worked out again at each key, and a link could hold a sketch of any size.
+pub const most_phrases = 400
+
+// `spans` says where each id was written.
+pub data Sketch {
+  rate: Rate = usual_rate,
+  budget: Length? = none,
+  stages: List<Stage> = [],
+  spans: List<Span> = [],
+}
+
+pub type Reading = accepted(Sketch) | refused(List<Problem>)
+
+pub fn read_sketch(text: Str) -> Reading {
+  all = phrases(text)
+  if all.get(most_phrases) is some(extra) {
+    return :refused([extra.problem("A sketch has at most {most_phrases} parts.")])
+  }
+
+  var reader = Reader { rate: rate_in(all) }
+  for phrase in all {
+    reader.add(phrase) catch failure {
+      reader.problems.push(match failure {
+        Problem(problem) => problem
+        Misplaced(reason) => phrase.problem(reason.message)
+      })
+    }
+  }
+
+  reader.finish()
+}
+
+// The rate governs the whole sketch, even the lines above it.
+fn rate_in(all: [Phrase]) -> Rate {
+  for phrase in all {
+    // A phrase that can't be read is reported when its turn comes.
+    statement = read_statement(phrase, usual_rate) catch _ { continue }
+    if statement is :rate(given) { return given }
+  }
+
+  usual_rate
+}
+
+type Reader {
+  rate: Rate,
+  has_rate: Bool = false,
+  budget: Length? = none,
+  nesting: Nesting = Nesting(),
+  spans: List<Span> = [],
+  problems: List<Problem> = [],
+}
+
+fn Reader.add(edit self, phrase: Phrase) {
+  match read_statement(phrase, @rate) {
+    :rate(_) if @has_rate => fail phrase.problem("A sketch has just one rate.")
+    :rate(_) => @has_rate = true
+    :budget(_) if @budget is not none => fail phrase.problem("A sketch has just one budget.")
+    :budget(length) => @budget = length
+    :split => @nesting.split(@new_id(phrase))
+    :branch(name) => @nesting.branch(@new_id(phrase), name)
+    :join => @nesting.join(@new_id(phrase))
+    :block(effect) =>
+      @nesting.add(:block(Block { id: @new_id(phrase), effect, caption: phrase.caption }))
+  }
+}
+
+fn Reader.new_id(edit self, phrase: Phrase) -> Id {
+  @spans.push(phrase.span)
+  @spans.size - 1
+}
+
+fn Reader.finish(edit self) -> Reading {
+  for id in @nesting.unjoined() {
+    @problems.push(Problem { span: @spans[id], message: "This split needs a “join”." })
+  }
+
+  if count_routes(@nesting.stages) > most_routes and @spans.last() is some(span) {
+    @problems.push(Problem {
+      span,
+      message: "There are too many routes to list. The most is {most_routes}.",
+    })
+  }
+
+  if not @problems.is_empty() {
+    return :refused(@problems.sorted_by(problem => problem.span.start))
+  }
+
+  :accepted(Sketch { rate: @rate, budget: @budget, stages: @nesting.stages, spans: @spans })
+}

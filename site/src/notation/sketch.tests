@@ -1,0 +1,74 @@
+import ../examples { Example }
+import ../signal/routes { find_routes }
+import ./reading { sketch_of }
+
+fn problems(text: Str) -> List<Text> {
+  :refused(found) = read_sketch(text) else return []
+  found.map(problem => "{problem.span.line}: {problem.message}")
+}
+
+fn routes_in(text: Str) -> List<Text> {
+  sketch = sketch_of(text)
+  find_routes(sketch.stages, sketch.rate, none).all.map(route => "{route.name()} {route.samples}")
+}
+
+test "every example reads" (example: Example) { expect problems(example.source) == [] }
+
+expect routes_in("") == ["direct 0"]
+
+test "splits nest, on one line or on many" {
+  text = "delay 1 ms > split > a: split > x: delay 2 samples > y: join > delay 5 samples > b: join"
+  expect routes_in(each(text, text.replace(" > ", "\r\n"))) == ["a › x 23", "a › y 21", "b 16"]
+}
+
+test "the rate governs the lines above it" {
+  expect routes_in("lowpass 20k > delay 1 ms\nrate 48k") == ["direct 48"]
+  expect problems("split > a: lowpass 5k > join\nrate 8k")
+    == ["1: Refused: 5 kHz is beyond 4 kHz, which is half the sample rate."]
+}
+
+test "every mistake is reported, in order" {
+  expect problems("join\nlow:\nsplit\nmute\na:\na:\nrate 8k > rate 8k\nbudget 1ms > budget 1ms")
+    == [
+      "1: There's no split for this join to close.",
+      "2: A branch belongs between a “split” and its “join”.",
+      "3: This split needs a “join”.",
+      "4: Begin a branch first, with a name such as “aid:”.",
+      "6: This split already has a branch with that name.",
+      "7: A sketch has just one rate.",
+      "8: A sketch has just one budget.",
+    ]
+}
+
+test "one mistake is blamed once" {
+  expect problems("split\nsplit\na:\njoin\njoin")
+    == ["2: Begin a branch first, with a name such as “aid:”."]
+  expect problems("split\njoin") == ["2: A split needs a branch before its join, such as “aid:”."]
+}
+
+test "a sketch that's too large is refused, and not cut short" {
+  expect routes_in("split > a: b: join\n".repeat(10)).size == 1024
+  expect problems("split > a: b: join\n".repeat(11))
+    == ["11: There are too many routes to list. The most is 1024."]
+  expect routes_in("delay 1 sample\n".repeat(400)) == ["direct 400"]
+  expect problems("mute\n".repeat(401)) == ["401: A sketch has at most 400 parts."]
+  expect problems("split > a:\n".repeat(13) + "join\n".repeat(13))
+    == ["13: Splits go at most 12 deep."]
+}
+
+const pieces = [
+  "split\n", "join\n", "a:", "b:", ":", "delay ", "lowpass ", "rate ", "9", "-", ".", "k", "ms",
+  " q ", "é", "#", ">", "\n",
+]
+
+test "any jumble of the notation is read or refused, with spans that are in the text" (
+  picks: List<u8>,
+) {
+  text = picks.map(pick => pieces[Int(pick) % pieces.size]).join("")
+  spans = match read_sketch(text) {
+    :accepted(sketch) => sketch.spans
+    :refused(found) => found.map(problem => problem.span)
+  }
+
+  for span in spans { expect not text[span.start..span.end].is_blank() }
+}
