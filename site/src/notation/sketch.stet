@@ -1,9 +1,9 @@
 // Reads a whole sketch, or says all that's wrong with it.
-import ../signal/chain { Block, Id, Stage }
+import ../signal/chain { Block, Id, Stage, upstream }
 import ../signal/routes { count_routes, most_routes }
 import ../signal/timing { Length, Rate }
 import ./nesting { Misplaced, Nesting }
-import ./phrases { Phrase, Problem, Span, phrases }
+import ./phrases { Phrase, Problem, Span, phrases, span_at }
 import ./statements { read_statement }
 
 const usual_rate = 16_000
@@ -96,4 +96,20 @@ fn Reader.finish(edit self) -> Reading {
   }
 
   :accepted(Sketch { rate: @rate, budget: @budget, stages: @nesting.stages, spans: @spans })
+}
+
+// A place in the path where the signal can be looked at.
+pub type Point = input | after(Id)
+
+pub fn Sketch.point_at(self, text: Str, cursor: Size) -> Point {
+  if span_at(@spans, text, cursor) is some(id) { :after(id) } else { :input }
+}
+
+pub fn Sketch.output(self) -> Point {
+  if @stages.last() is some(stage) { :after(stage.exit()) } else { :input }
+}
+
+pub fn Sketch.path_to(self, point: Point) -> List<Stage> {
+  :after(id) = point else return []
+  upstream(@stages, id) else panic("the point is from another sketch")
 }

@@ -1,0 +1,74 @@
+// What blocks and points are called on the page.
+import ../figures
+import ../notation/sketch { Point, Sketch }
+import ../signal/chain { Effect, Id, Stage }
+import ../signal/filter { Tuning }
+import ../signal/timing { Rate }
+
+pub fn title(effect: Effect) -> Text {
+  match effect {
+    :gain(_) | :scale(_) => "gain"
+    :invert => "invert"
+    :mute => "mute"
+    :delay(_, _) => "delay"
+    :filter(tuned) => tuned.tuning.shape.name
+  }
+}
+
+// A block's settings, with the main one first. A delay gives the time that it really takes.
+pub fn settings(effect: Effect, rate: Rate) -> List<Text> {
+  match effect {
+    :gain(decibels) => ["{figures.signed(decibels, 3)} dB"]
+    :scale(factor) => ["× {figures.plain(factor, 6)}"]
+    :invert | :mute => []
+    :delay(samples, typed) => {
+      time = figures.time(samples, rate)
+      [
+        figures.samples(samples),
+        if typed.is_whole_samples(rate) { time } else { "rounded to {time}" },
+      ]
+    }
+    :filter(tuned) => filter_settings(tuned.tuning)
+  }
+}
+
+fn filter_settings(tuning: Tuning) -> List<Text> {
+  var parts: List<Text> = [figures.hertz(tuning.hertz)]
+  if tuning.shape is :peak | :lowshelf | :highshelf {
+    parts.push("{figures.signed(tuning.decibels, 3)} dB")
+  }
+
+  match tuning.slope {
+    :butterworth(2) => {}
+    :butterworth(order) => parts.push("order {order}")
+    :linkwitz_riley(half) => parts.push("lr{2 * half}")
+    :quality(q) => parts.push("q {figures.plain(q, 3)}")
+  }
+
+  parts
+}
+
+pub fn point_name(sketch: Sketch, point: Point) -> Text {
+  :after(id) = point else return "at the input"
+  if point == sketch.output() { return "at the output" }
+  name_in(sketch.stages, id, []) else panic("the point is from another sketch")
+}
+
+// `trail` names the branches that these stages are inside.
+fn name_in(stages: [Stage], point: Id, trail: [Text]) -> Text? {
+  inside: Text = if trail.is_empty() { "" } else { " in {trail.join(" › ")}" }
+  for stage in stages {
+    match stage {
+      :block(block) => if block.id == point { return "after the {title(block.effect)}{inside}" }
+      :split(id, _, _) if id == point => return "at the split{inside}"
+      :split(_, _, join) if join == point => return "after the join{inside}"
+      :split(_, branches, _) => for branch in branches {
+        deeper = trail + [branch.name]
+        if branch.id == point { return "at the start of {deeper.join(" › ")}" }
+        if name_in(branch.chain, point, deeper) is some(name) { return name }
+      }
+    }
+  }
+
+  none
+}

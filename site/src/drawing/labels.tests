@@ -1,0 +1,20 @@
+import ../notation/reading { sketch_of }
+
+test "a point is named by its part and its branches" {
+  sketch = sketch_of("split > aid: split > low: mute > join > join")
+  expect List.filled_by(7, id => point_name(sketch, :after(id))) == [
+    "at the split", "at the start of aid", "at the split in aid", "at the start of aid › low",
+    "after the mute in aid › low", "after the join in aid", "at the output",
+  ]
+}
+
+fn settings_of(text: Str) -> Text {
+  [:block(block)] = sketch_of(text).stages else panic("that isn't one block")
+  settings(block.effect, 16_000).join(", ")
+}
+
+expect settings_of("delay 1 ms") == "16 samples, 1 ms"
+expect settings_of("delay 0.1 ms") == "2 samples, rounded to 0.125 ms"
+expect settings_of("peak 2700 -3 dB q 2") == "2.7 kHz, −3 dB, q 2"
+expect settings_of("lowpass 500 lr4") == "500 Hz, lr4"
+expect settings_of("gain 0.5x") == "× 0.5"

@@ -1,0 +1,60 @@
+// The field that a sketch is typed in, and the list of its mistakes.
+import browser
+import extra/code_view
+import ../notation/phrases { Span, line_start }
+import ../pad
+
+// Mistakes are marked if there are any, and otherwise the part that's being plotted.
+live marked: List<Span> = if pad.problems.is_empty()
+    and pad.sketch is some(sketch)
+    and pad.point is :after(id) {
+  [sketch.spans[id]]
+} else {
+  pad.problems.map(problem => problem.span)
+}
+
+fn mark(span: Span) -> code_view.Mark {
+  margin = line_start(pad.text, span.start)
+  code_view.Mark { line: span.line, start: span.start - margin, end: span.end - margin }
+}
+
+// Moves the field's own caret too.
+pub fn go_to(offset: Size) {
+  pad.move_cursor(offset)
+  Window.focus("source")
+  Window.place_caret("source", pad.text.first_bytes(offset))
+}
+
+fn follow_caret() {
+  // A field without the focus moves its caret when its text is replaced, which nobody asked for.
+  field = document.active_element?.as<HTMLTextAreaElement>() else return
+  pad.move_cursor(String.slice(field.value, 0, field.selection_end).size)
+}
+
+pub view Editor() {
+  <section
+    class="editor"
+    aria-label="Notation"
+    on.mount={document.on_selectionchange(_ => follow_caret())}
+  >
+    <div class="source">
+      <pad.SourceField
+        id="source"
+        aria-label="Sketch"
+        marks={@marked.map(mark)}
+        on.input={follow_caret()}
+        on.click={follow_caret()}
+        on.keyup={follow_caret()}
+      />
+    </div>
+    <ul class="problems" aria-label="Mistakes" aria-live="polite">
+      for i, problem in pad.problems key i {
+        <li>
+          <button class="plain" on.click={go_to(problem.span.end)}>
+            <b>"Line {problem.span.line} "</b>{problem.message}
+          </button>
+        </li>
+      }
+    </ul>
+  </section>
+}

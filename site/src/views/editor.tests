@@ -1,0 +1,32 @@
+import test_tabs { css, open_tab }
+import ../steps { heading, open_with, write }
+
+with test_tabs
+
+test "the plotted point follows the cursor, even past text that isn't ASCII" {
+  tab = open_with("# 耳耳耳耳耳耳耳耳 🦻\ninvert\ngain 1 dB")
+  expect heading(tab) == "Response at the output"
+  tab.press("up")
+  expect heading(tab) == "Response after the invert"
+  expect tab.texts(css(".is-marked")) == ["invert"]
+  tab.press("up")
+  expect heading(tab) == "Response at the input"
+}
+
+test "a filter beyond half the rate is refused until the rate is raised" {
+  tab = open_with("rate 16k\nlowpass 9k")
+  expect tab.texts(css(".problems li"))
+    == ["Line 2 Refused: 9 kHz is beyond 8 kHz, which is half the sample rate."]
+  expect tab.texts(css(".held"))
+    == ["Out of date. This is an earlier sketch, until line 2 is mended."]
+  write(tab, "rate 18k\nlowpass 9k")
+  expect tab.count(css(".problems li")) == 0 and tab.count(css(".held")) == 0
+}
+
+test "a mistake leads to its place in the text" {
+  tab = open_with("mutee\ninvert")
+  tab.click(css(".problems button"))
+  tab.press("backspace")
+  expect tab.value("Sketch") == "mute\ninvert"
+  expect heading(tab) == "Response after the mute"
+}
