@@ -72,3 +72,18 @@ fn name_in(stages: [Stage], point: Id, trail: [Text]) -> Text? {
 
   none
 }
+
+// A branch has the same color, out of six, in the diagram and in the plot.
+pub fn tint(sketch: Sketch, branch: Id) -> Int {
+  branches_in(sketch.stages).count(other => other < branch) % 6 + 1
+}
+
+fn branches_in(stages: [Stage]) -> List<Id> {
+  var ids = List<Id>()
+  for stage in stages {
+    :split(_, branches, _) = stage else continue
+    for branch in branches { ids += [branch.id] + branches_in(branch.chain) }
+  }
+
+  ids
+}
