@@ -42,7 +42,7 @@ h1 :global(svg) {
 }
 
 /* It takes no room, so that the drawings don't jump at each half-typed word. */
-.held {
+.preview .held {
   position: sticky;
   top: 0;
   z-index: 5;

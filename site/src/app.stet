@@ -3,6 +3,7 @@ import site
 import extra/panes { Pane, Panes }
 import ./drawing/labels
 import ./pad
+import ./views/diagram { Diagram }
 import ./views/editor { Editor }
 
 const config = site.Config { base: "./", render: :in_browser }
@@ -51,6 +52,7 @@ view Preview() {
           "Out of date. This is an earlier sketch, until line {problem.span.line} is mended."
         </p>
       }
+      <Diagram sketch={sketch}/>
       <h2 id="point">"Response {labels.point_name(sketch, pad.point)}"</h2>
     } else {
       <p class="empty">"There's nothing to draw until the sketch's mistakes are mended."</p>

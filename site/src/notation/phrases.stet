@@ -50,9 +50,11 @@ pub fn line_start(text: Str, offset: Size) -> Size {
   if text.first_bytes(offset).find_last('\n') is some(at) { at + 1 } else { 0 }
 }
 
-// The index of the last span that begins at or before the cursor. A cursor in a line's indent
-// belongs to the phrase that follows it.
+// The index of the span that the cursor is in, or has last passed. A cursor in a line's indent
+// belongs to the phrase that follows it, but the very start of the text is before them all.
 pub fn span_at(spans: [Span], text: Str, cursor: Size) -> Int? {
+  if cursor == 0 { return none }
+  if spans.find_where(span => span.end == cursor) is some(index) { return index }
   indent_end = text.bytes.skip(line_start(text, cursor), blank)
   spans.find_last_where(span => span.start <= max(cursor, indent_end))
 }

@@ -25,3 +25,9 @@ test "the cursor touches the phrase that it's in or has just passed" {
   expect touched(sample[..sample.size - 5]) == 3
   expect touched(sample) == 4
 }
+
+test "the cursor can reach each point, even with no spaces between them" {
+  spans = phrases("a:mute").map(it => it.span)
+  expect span_at(spans, "a:mute", 0) is none
+  expect span_at(spans, "a:mute", 2) == 0 and span_at(spans, "a:mute", 3) == 1
+}

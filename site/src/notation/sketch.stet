@@ -105,6 +105,10 @@ pub fn Sketch.point_at(self, text: Str, cursor: Size) -> Point {
   if span_at(@spans, text, cursor) is some(id) { :after(id) } else { :input }
 }
 
+pub fn Sketch.has(self, point: Point) -> Bool {
+  if point is :after(id) { id < @spans.size } else { true }
+}
+
 pub fn Sketch.output(self) -> Point {
   if @stages.last() is some(stage) { :after(stage.exit()) } else { :input }
 }

@@ -1,0 +1,97 @@
+// The block diagram. Pointing at a part plots it, and clicking moves the cursor to its words.
+import extra/zoomable { Zoomable }
+import ../drawing/layout { Layout, Node, Wire, block_height, lay_out }
+import ../notation/sketch { Point, Sketch }
+import ../pad
+import ../signal/chain { Effect }
+import ./editor
+
+table family(effect: Effect) -> Literal {
+  :filter(_)                                => "filter"
+  :delay(_, _)                              => "delay"
+  :gain(_) or :scale(_) or :invert or :mute => "gain"
+}
+
+fn choose(sketch: Sketch, point: Point, is_finger: Bool) {
+  // An earlier sketch's places don't fit the text as it is now.
+  if not pad.problems.is_empty() { return }
+  offset = if point is :after(id) { sketch.spans[id].end } else { 0 }
+
+  // A finger leaves the field alone, or the keyboard would cover the plot.
+  if is_finger { pad.move_cursor(offset) } else { editor.go_to(offset) }
+}
+
+pub view Diagram(sketch: Sketch) {
+  live layout = lay_out(sketch)
+  live lit = @layout.wires_to(pad.point)
+
+  <section class="diagram" aria-label="Block diagram">
+    <Zoomable label="Block diagram" fills={true}>
+      <svg
+        viewBox="0 0 {@layout.width} {@layout.height}"
+        width={@layout.width}
+        height={@layout.height}
+        role="img"
+        aria-label="The sketch's blocks and wires"
+      >
+        for i, wire in @layout.wires key i { <polyline class="wire" points={path(@layout, wire)}/> }
+        for i, wire in @lit key i { <polyline class="wire lit" points={path(@layout, wire)}/> }
+        for i, node in @layout.nodes key i {
+          <g
+            class="node"
+            class.plotted={node.point == pad.point}
+            transform="translate({node.center()} {node.y})"
+            on.pointermove={if not event.touch { pad.touch(node.point) }}
+            on.pointerleave={pad.touch(none)}
+            on.click={choose(sketch, node.point, event.touch)}
+          >
+            <Part node={node}/>
+          </g>
+        }
+      </svg>
+    </Zoomable>
+  </section>
+}
+
+fn path(layout: Layout, wire: Wire) -> Text {
+  layout.corners(wire).map(((x, y)) => "{x},{y}").join(" ")
+}
+
+// A part is drawn about its own center.
+view Part(node: Node) {
+  left = -node.width / 2
+
+  match node.symbol {
+    :terminal(name) => {
+      <rect class="shape" x={left} y="-13" width={node.width} height="26" rx="13"/>
+      <text>{name}</text>
+    }
+    :tag(name, tint) => <g class="tag tint-{tint}">
+      <rect class="shape" x={left} y="-11" width={node.width} height="22" rx="11"/>
+      <text>{name}</text>
+    </g>
+    :fork => {
+      <circle r="14" fill="transparent"/>
+      <circle class="shape fork" r="5"/>
+    }
+    :sum => {
+      <circle class="shape" r="12"/>
+      <path class="plus" d="M-6 0h12M0 -6v12"/>
+    }
+    :block(effect, lines, caption) => <g class="block {family(effect)}">
+      <path class="arrow" d="M{left} 0l-7 -4v8z"/>
+      <rect
+        class="shape"
+        x={left}
+        y={-block_height / 2}
+        width={node.width}
+        height={block_height}
+        rx="7"
+      />
+      for i, line in lines key i {
+        <text class.title={i == 0} y={14 * i - 7 * (lines.size - 1)}>"{line} "</text>
+      }
+      <text class="caption" y={block_height / 2 + 10}>{caption}</text>
+    </g>
+  }
+}
