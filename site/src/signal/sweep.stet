@@ -1,0 +1,124 @@
+// Chooses the pitches at which to plot a chain, and finds its notches. Evenly spaced pitches would
+// step over narrow notches, and would turn a fine comb into a false, slow wave.
+import ./chain { Stage }
+import ./response { Tone, response }
+import ./timing { Rate, half_rate }
+
+const fewest_pitches = 500.0
+const most_pitches = 4000
+const pitches_a_ripple = 12.0
+
+// A dip counts as a notch if the level is this many decibels higher on both sides of it.
+const notch_depth = 6.0
+
+// Anything weaker than this many decibels is treated as silence.
+pub const silent_level = -240.0
+
+// The least and the most declared delay of any route, in samples.
+pub fn delay_range(stages: [Stage]) -> (Int, Int) {
+  var least = 0, most = 0
+  for stage in stages {
+    ranges: List<(Int, Int)> = match stage {
+      :block(block) => [(block.delay(), block.delay())]
+      :split(_, branches, _) => branches.map(branch => delay_range(branch.chain))
+    }
+
+    least += ranges.map(range => range.0).min() else 0
+    most += ranges.map(range => range.1).max() else 0
+  }
+
+  (least, most)
+}
+
+pub fn filter_pitches(stages: [Stage]) -> List<F64> {
+  var found = List<F64>()
+  for stage in stages {
+    match stage {
+      :block(block) => if block.effect is :filter(tuned) { found.push(tuned.tuning.hertz) }
+      :split(_, branches, _) => for branch in branches { found += filter_pitches(branch.chain) }
+    }
+  }
+
+  found
+}
+
+// Rising pitches that are close enough to follow the ripple of a delay of `samples`. They stop
+// short of half the rate if that would take too many.
+pub fn pitches(stages: [Stage], rate: Rate, lowest: F64, samples: Int) -> List<F64> {
+  highest = half_rate(rate)
+  ratio = (highest / lowest).pow(1.0 / fewest_pitches)
+  widest_step = F64(rate) / F64(max(samples, 1)) / pitches_a_ripple
+  var found: List<F64> = [lowest], hertz = lowest
+  while hertz < highest and found.size < most_pitches {
+    hertz = min(min(hertz * ratio, hertz + widest_step), highest)
+    found.push(hertz)
+  }
+
+  for tuned in filter_pitches(stages) {
+    if lowest < tuned < hertz and not found.has(tuned) { found.push(tuned) }
+  }
+
+  found.sort()
+  (found + dips(stages, rate, found)).sorted()
+}
+
+// The very bottom of each dip that these pitches straddle.
+fn dips(stages: [Stage], rate: Rate, sweep: [F64]) -> List<F64> {
+  levels = sweep.map(hertz => level(stages, rate, hertz))
+  var found = List<F64>()
+  for i in 1..sweep.size - 1 {
+    (before, here, after) = (levels[i - 1], levels[i], levels[i + 1])
+
+    // The last test leaves out the rounding errors along a flat line.
+    if here < before and here <= after and max(before, after) - here > 1e-6 {
+      found.push(lowest_between(sweep[i - 1], sweep[i + 1], hertz => level(stages, rate, hertz)))
+    }
+  }
+
+  found
+}
+
+// A golden-section search.
+fn lowest_between(from: F64, to: F64, height: fn(F64) -> F64) -> F64 {
+  share = (3.0 - 5.0.sqrt()) / 2.0
+  var near = from, far = to, best = from + share * (to - from)
+  var best_height = height(best)
+  for _ in 0..24 {
+    trial = best + share * (far - best)
+    trial_height = height(trial)
+    if trial_height < best_height {
+      (near, best, best_height) = (best, trial, trial_height)
+    } else {
+      (near, far) = (trial, near)
+    }
+  }
+
+  best
+}
+
+fn level(stages: [Stage], rate: Rate, hertz: F64) -> F64 {
+  max(response(stages, Tone { hertz, rate }).decibels(), silent_level)
+}
+
+pub data Notch { hertz: F64, level: F64 }
+
+pub fn notches(stages: [Stage], rate: Rate, sweep: [F64]) -> List<Notch> {
+  var found = List<Notch>(), crest = silent_level, trough: Notch? = none
+  for hertz in sweep {
+    here = Notch { hertz, level: level(stages, rate, hertz) }
+    if trough is some(deepest) {
+      if here.level < deepest.level {
+        trough = here
+      } else if here.level >= deepest.level + notch_depth {
+        found.push(deepest)
+        (crest, trough) = (here.level, none)
+      }
+    } else if here.level <= crest - notch_depth {
+      trough = here
+    } else {
+      crest = max(crest, here.level)
+    }
+  }
+
+  found
+}
