@@ -1,0 +1,40 @@
+import ../notation/reading { sketch_of }
+
+fn plot_of(text: Str, aspect: Aspect = :level) -> Plot {
+  sketch = sketch_of(text)
+  plot_at(sketch, sketch.output(), aspect)
+}
+
+test "the level's axis holds both the signal and 0 dB" {
+  gain = each(-120, -35, 0, 7, 60, 120)
+  up = plot_of("gain {gain} dB").up
+  expect up.bottom < F64(min(gain, 0)) and F64(max(gain, 0)) < up.top
+}
+
+test "a low filter gets room on the axis" {
+  expect plot_of("highpass 20").across.lowest == 10.0
+  expect plot_of("highpass 200").across.lowest == 50.0
+}
+
+test "the phase of a millisecond's delay wraps eight times, with no line across the jump" {
+  expect plot_of("delay 1 ms", aspect: :phase).curves[1].path.bytes.count(it => it == 'M') == 9
+}
+
+test "extreme sketches give plots with no NaN in them" (aspect: Aspect) {
+  text: Text = each(
+    "mute",
+    "gain 120 dB\n".repeat(70) + "delay 1 ms",
+    "gain -120 dB\n".repeat(70),
+    "rate 8k > delay 1920000 samples",
+    "notch 7999.9999999 q 100",
+    "peak 1 Hz 120 dB q 100",
+    "highpass 8k",
+    "rate 192k > lowpass 1 lr8",
+  )
+  plot = plot_of(text, aspect: aspect)
+  expect plot.up.bottom < plot.up.top
+  expect plot.curves.all(curve => not curve.path.lower_ascii().contains("n"))
+}
+
+expect plot_of("split > a: invert > b: join").is_silent and not plot_of("lowpass 50 lr8").is_silent
+expect plot_of("gain 120 dB\n".repeat(70)).is_too_strong
