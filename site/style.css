@@ -17,3 +17,5 @@ h2, h3 { font-size: 0.95rem; }
 .tint-4 { --tint: light-dark(#dd5a0b, #ffa061); }
 .tint-5 { --tint: light-dark(#db2777, #ff8fc0); }
 .tint-6 { --tint: light-dark(#8a7300, #dcc64f); }
+.main { --tint: var(--foreground); }
+.before { --tint: var(--input); }

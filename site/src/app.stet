@@ -1,10 +1,10 @@
 import icons { Icon }
 import site
 import extra/panes { Pane, Panes }
-import ./drawing/labels
 import ./pad
 import ./views/diagram { Diagram }
 import ./views/editor { Editor }
+import ./views/response { Response }
 
 const config = site.Config { base: "./", render: :in_browser }
 
@@ -53,7 +53,7 @@ view Preview() {
         </p>
       }
       <Diagram sketch={sketch}/>
-      <h2 id="point">"Response {labels.point_name(sketch, pad.point)}"</h2>
+      <Response sketch={sketch}/>
     } else {
       <p class="empty">"There's nothing to draw until the sketch's mistakes are mended."</p>
     }

@@ -68,11 +68,17 @@ fn Trace.group_delay(self, tone: Phasor, hertz: F64) -> F64 {
 }
 
 pub fn Trace.reading(self, aspect: Aspect, hertz: F64) -> Text {
-  match (@value(aspect, hertz), aspect) {
-    (:silent, _) => "silent"
-    (:too_strong, _) => "too strong"
-    (:of(number), :level) => figures.decibels(number)
-    (:of(number), :phase) => "{figures.signed(number, 0)}°"
-    (:of(number), :group_delay) => "{figures.plain(number, 2)} ms"
+  match @value(aspect, hertz) {
+    :silent => "silent"
+    :too_strong => "too strong"
+    :of(number) => aspect.write(number)
+  }
+}
+
+pub fn Aspect.write(self, number: F64) -> Text {
+  match self {
+    :level => figures.decibels(number)
+    :phase => "{figures.signed(number, 0)}°"
+    :group_delay => "{figures.plain(number, 2)} ms"
   }
 }

@@ -1,0 +1,48 @@
+.graph {
+  position: relative;
+  flex: 1000 1 18rem;
+  min-height: 12rem;
+  margin: 0.5rem 0.5rem 1.5rem 3.3rem;
+  color: var(--muted-foreground);
+  font-size: 0.75rem;
+  font-variant-numeric: tabular-nums;
+}
+
+.graph::before { content: "Hz"; position: absolute; top: calc(100% + 0.25rem); left: -2rem; }
+.graph > *, span { position: absolute; }
+span { white-space: nowrap; }
+svg { width: 100%; height: 100%; }
+
+.level-tick { inset-inline: 0; border-top: 1px solid var(--border); }
+.level-tick span { right: calc(100% + 0.5rem); translate: 0 -50%; }
+.zero { border-color: var(--input); }
+
+.pitch-tick { inset-block: 0; border-left: 1px solid var(--border); }
+.pitch-tick span { top: calc(100% + 0.25rem); translate: -50%; }
+
+.curve {
+  fill: none;
+  stroke: var(--tint);
+  stroke-width: 1.25;
+  stroke-linejoin: round;
+  vector-effect: non-scaling-stroke;
+}
+
+.main { stroke-width: 2.25; }
+.before { stroke-dasharray: 4 4; }
+
+.unplotted {
+  inset: 0;
+  background: repeating-linear-gradient(135deg, var(--border) 0 1px, transparent 1px 7px);
+}
+
+.remark {
+  right: 0.5rem;
+  bottom: 0.5rem;
+  padding: 0.3rem 0.7rem;
+  border: 1px solid var(--border);
+  border-radius: var(--radius);
+  background: var(--card);
+  color: var(--foreground);
+  font-size: 0.85rem;
+}

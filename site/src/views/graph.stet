@@ -1,0 +1,47 @@
+// The curves stretch to fill their box. The labels are HTML, so that they keep their size.
+import ../drawing/plot { Plot }
+import ../drawing/probe { Aspect }
+import ../figures
+
+pub view Graph(plot: Plot, aspect: Aspect) {
+  <div class="graph">
+    for value in plot.up.ticks() key value.bits() {
+      <div
+        class="level-tick"
+        class.zero={value.abs() < 1e-9}
+        style.top="{plot.up.position(value)}%"
+      >
+        <span>{aspect.write(value)}</span>
+      </div>
+    }
+    for hertz in plot.across.ticks() key hertz.bits() {
+      <div class="pitch-tick" style.left="{plot.across.position(hertz)}%">
+        <span>{tick_label(hertz)}</span>
+      </div>
+    }
+    <svg
+      viewBox="0 0 100 100"
+      preserveAspectRatio="none"
+      role="img"
+      aria-label="{aspect.label} against pitch"
+    >
+      for i, curve in plot.curves key i {
+        <path class="curve {curve.trace.role.name} tint-{curve.trace.tint}" d={curve.path}/>
+      }
+    </svg>
+    if plot.is_silent {
+      <p class="remark">"Silence. Nothing comes through here."</p>
+    } else if plot.is_too_strong {
+      <p class="remark">"These gains are too large to plot."</p>
+    } else if plot.reach < plot.across.highest {
+      <div class="unplotted" style.left="{plot.across.position(plot.reach)}%"></div>
+      <p class="remark">
+        "Above {figures.hertz(figures.three_digits(plot.reach))}, the ripple is too fine to draw."
+      </p>
+    }
+  </div>
+}
+
+fn tick_label(hertz: F64) -> Text {
+  if hertz < 1000.0 { figures.plain(hertz, 1) } else { "{figures.plain(hertz / 1000.0, 2)}k" }
+}

@@ -1,0 +1,69 @@
+import math { pi }
+import test_tabs { BrowserTab, css }
+import ../steps { open_with }
+
+with test_tabs
+
+fn number_in(label: Str) -> F64 {
+  label.replace("−", "-").replace("°", "").cut(' ').0.to_float() else panic("that isn't a number")
+}
+
+// Reads a curve as a person would, against the labels at its side. Each point is (hertz, value).
+fn read_curve(tab: BrowserTab, selector: Str = ".main") -> List<(F64, F64)> {
+  ticks = tab.texts(css(".level-tick span")).map(label => number_in(label))
+  (top, bottom) = (ticks[0], ticks[ticks.size - 1])
+  path = tab.attribute(css(".curve{selector}"), "d") else ""
+  expect path.size > 1000
+  path.trim().split(' ').list().map(step => {
+    (x, y) = step[1..].cut(',')
+    (50.0 * 160.0.pow(number_in(x) / 100.0), top + (bottom - top) * number_in(y else "") / 100.0)
+  })
+}
+
+test "a leak beside a delay draws the comb that theory gives" {
+  tab = open_with("split > aid: delay 2 ms > leak: gain 0.5x > join")
+  for (hertz, level) in read_curve(tab) {
+    expect level.is_near(10.0 * (1.25 + (2.0 * pi * hertz * 0.002).cos()).log10(), 0.05)
+  }
+
+  expect read_curve(tab, selector: ".tint-1").all(((_, level)) => level.is_near(0.0, 0.01))
+  expect read_curve(tab, selector: ".tint-2").all(((_, level)) => level.is_near(-6.02, 0.01))
+}
+
+test "the curve is of the point that the cursor is at" {
+  tab = open_with("split\na: gain 7 dB\nb: gain 7 dB\njoin")
+  expect read_curve(tab).all(((_, level)) => level.is_near(13.02, 0.01))
+  tab.press("up")
+  expect read_curve(tab).all(((_, level)) => level.is_near(7.0, 0.01))
+}
+
+test "the other tabs draw the phase and the group delay" {
+  tab = open_with("delay 1 sample")
+  tab.click("Phase")
+  for (hertz, degrees) in read_curve(tab) {
+    expect degrees.is_near(if hertz < 7999.0 { -360.0 * hertz / 16_000.0 } else { 180.0 }, 0.05)
+  }
+
+  tab.click("Group delay")
+  expect read_curve(tab).all(((_, time)) => time.is_near(0.0625, 0.001))
+}
+
+test "the pitches are labeled where they fall" {
+  tab = open_with("rate 10 kHz")
+  expect tab.texts(css(".pitch-tick span")) == ["50", "100", "200", "500", "1k", "2k", "5k"]
+  (graph, tick) =
+    (tab.bounding_box(css(".graph")), tab.bounding_box(css(".pitch-tick", text: "500")))
+  expect tick.x.is_near(graph.x + graph.width / 2.0, 1.0)
+}
+
+test "equal and opposite branches are silent" {
+  tab = open_with(
+    "split > a: highpass 1k > delay 1 ms > b: delay 16 samples > invert > highpass 1k > join"
+  )
+  expect tab.texts(css(".remark")) == ["Silence. Nothing comes through here."]
+}
+
+test "a comb that's too fine to draw says so" {
+  tab = open_with("split > a: delay 1000 ms > b: join")
+  expect tab.texts(css(".remark")) == ["Above 383 Hz, the ripple is too fine to draw."]
+}
