@@ -1,4 +1,5 @@
 // Turns the traces at a point into curves on a pair of axes.
+import ../figures
 import ../notation/sketch { Point, Sketch }
 import ../signal/sweep { Notch, delay_range, notches, pitches }
 import ./axes { PitchAxis, ValueAxis, axis_over, pitch_axis }
@@ -90,4 +91,20 @@ fn path_of(positions: [F64], values: [Value], aspect: Aspect, up: ValueAxis) -> 
   }
 
   path
+}
+
+// The pitch that a pointer at this position means. A notch is too narrow to hit, so it attracts.
+pub fn Plot.pitch_near(self, position: F64) -> F64 {
+  nearest = @notches.min_by(notch => (@across.position(notch.hertz) - position).abs())
+  if nearest is some(notch) and (@across.position(notch.hertz) - position).abs() < 0.8 {
+    return notch.pitch()
+  }
+
+  figures.three_digits(@across.hertz_at(position)).round_to(2)
+}
+
+// Until someone chooses a pitch, the deepest notch is the one that's worth a look.
+pub fn Plot.pitch_to_show(self, chosen: F64?) -> F64 {
+  hertz = chosen else @notches.min_by(notch => notch.level.round())?.pitch() else 1000.0
+  hertz.clamp(@across.lowest, @across.highest)
 }

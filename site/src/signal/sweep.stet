@@ -102,6 +102,8 @@ fn level(stages: [Stage], rate: Rate, hertz: F64) -> F64 {
 
 pub data Notch { hertz: F64, level: F64 }
 
+pub fn Notch.pitch(self) -> F64 { @hertz.round_to(1) }
+
 pub fn notches(stages: [Stage], rate: Rate, sweep: [F64]) -> List<Notch> {
   var found = List<Notch>(), crest = silent_level, trough: Notch? = none
   for hertz in sweep {

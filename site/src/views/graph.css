@@ -1,6 +1,9 @@
 .graph {
   position: relative;
-  flex: 1000 1 18rem;
+  flex: 1;
+  cursor: crosshair;
+  touch-action: pan-y;
+  user-select: none;
   min-height: 12rem;
   margin: 0.5rem 0.5rem 1.5rem 3.3rem;
   color: var(--muted-foreground);
@@ -45,4 +48,15 @@ svg { width: 100%; height: 100%; }
   background: var(--card);
   color: var(--foreground);
   font-size: 0.85rem;
+}
+
+.picked { inset-block: 0; border-left: 1.5px dashed var(--ring); }
+
+.notch {
+  bottom: 0;
+  width: 9px;
+  height: 6px;
+  translate: -50%;
+  background: var(--ring);
+  clip-path: polygon(50% 0, 100% 100%, 0 100%);
 }

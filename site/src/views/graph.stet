@@ -3,8 +3,10 @@ import ../drawing/plot { Plot }
 import ../drawing/probe { Aspect }
 import ../figures
 
-pub view Graph(plot: Plot, aspect: Aspect) {
-  <div class="graph">
+pub view Graph(plot: Plot, aspect: Aspect, picked: F64, on.pick: F64) {
+  fn pick(event: PointerEvent) { on.pick(plot.pitch_near(100.0 * event.x / event.width)) }
+
+  <div class="graph" on.pointerdown={pick(event)} on.pointermove={pick(event)}>
     for value in plot.up.ticks() key value.bits() {
       <div
         class="level-tick"
@@ -29,6 +31,10 @@ pub view Graph(plot: Plot, aspect: Aspect) {
         <path class="curve {curve.trace.role.name} tint-{curve.trace.tint}" d={curve.path}/>
       }
     </svg>
+    for i, notch in plot.notches key i {
+      <div class="notch" style.left="{plot.across.position(notch.hertz)}%"></div>
+    }
+    <div class="picked" style.left="{plot.across.position(picked)}%"></div>
     if plot.is_silent {
       <p class="remark">"Silence. Nothing comes through here."</p>
     } else if plot.is_too_strong {

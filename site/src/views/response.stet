@@ -3,14 +3,21 @@ import widgets/tabs
 import ../drawing/labels
 import ../drawing/plot { plot_at }
 import ../drawing/probe { Aspect }
+import ../figures
 import ../notation/sketch { Sketch }
 import ../pad
+import ../signal/sweep { Notch }
+import ./dial { Dial }
 import ./graph { Graph }
 
+const most_notches_listed = 6
+
 var aspect = Aspect.level
+var chosen_pitch: F64? = none
 
 pub view Response(sketch: Sketch) {
   live plot = plot_at(sketch, pad.point, @aspect)
+  live pitch = @plot.pitch_to_show(@chosen_pitch)
 
   <section class="response" aria-labelledby="point">
     <header>
@@ -26,7 +33,38 @@ pub view Response(sketch: Sketch) {
       </tabs.Tabs>
     </header>
     <tabs.Panel id="aspect" class="panel">
-      <Graph plot={@plot} aspect={@aspect}/>
+      <div class="chart">
+        <Graph plot={@plot} aspect={@aspect} picked={@pitch} on.pick={@chosen_pitch = value}/>
+        <Notches notches={@plot.notches} picked={@pitch} on.pick={@chosen_pitch = value}/>
+      </div>
+      <Dial
+        traces={@plot.curves.map(curve => curve.trace)}
+        aspect={@aspect}
+        hertz={@pitch}
+        on.pick={@chosen_pitch = value}
+      />
     </tabs.Panel>
   </section>
+}
+
+view Notches(notches: [Notch], picked: F64, on.pick: F64) {
+  <p class="notches">
+    <span>
+      if notches.is_empty() {
+        "No notches in the plot"
+      } else {
+        "{notches.size.with_noun("notch", "notches")}:"
+      }
+    </span>
+    for i, notch in notches[..min(notches.size, most_notches_listed)] key i {
+      <button
+        class="plain"
+        aria-pressed={notch.pitch() == picked}
+        on.click={on.pick(notch.pitch())}
+      >
+        {figures.hertz(figures.three_digits(notch.hertz))}
+      </button>
+    }
+    if notches.size > most_notches_listed { <span>"…"</span> }
+  </p>
 }
