@@ -2,9 +2,11 @@ import icons { Icon }
 import site
 import extra/panes { Pane, Panes }
 import ./pad
+import ./signal/chain { Id }
 import ./views/diagram { Diagram }
 import ./views/editor { Editor }
 import ./views/response { Response }
+import ./views/route_list { RouteList }
 
 const config = site.Config { base: "./", render: :in_browser }
 
@@ -45,6 +47,14 @@ view Page() {
 }
 
 view Preview() {
+  var traced: List<Id>? = none
+
+  task forget_the_route_after_an_edit {
+    restart on pad.text
+
+    @traced = none
+  }
+
   <div class="preview" class.stale={not pad.problems.is_empty()}>
     if pad.sketch is some(sketch) {
       if pad.problems.first() is some(problem) {
@@ -52,8 +62,9 @@ view Preview() {
           "Out of date. This is an earlier sketch, until line {problem.span.line} is mended."
         </p>
       }
-      <Diagram sketch={sketch}/>
+      <Diagram sketch={sketch} route={@traced}/>
       <Response sketch={sketch}/>
+      <RouteList sketch={sketch} on.trace={@traced = value}/>
     } else {
       <p class="empty">"There's nothing to draw until the sketch's mistakes are mended."</p>
     }

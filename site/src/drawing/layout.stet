@@ -157,3 +157,17 @@ pub fn Layout.wires_to(self, point: Point) -> List<Wire> {
 
   @wires.filter(wire => feeds[wire.to])
 }
+
+// The wires of the route that takes these branches.
+pub fn Layout.wires_along(self, branches: [Id]) -> List<Wire> {
+  var reached: List<Int> = [0], found = List<Wire>()
+  for wire in @wires {
+    next = @nodes[wire.to]
+    is_wrong_turn = next.symbol is :tag(_, _) and next.point is :after(id) and not branches.has(id)
+    if is_wrong_turn or not reached.has(wire.from) { continue }
+    reached.push(wire.to)
+    found.push(wire)
+  }
+
+  found
+}

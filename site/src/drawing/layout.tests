@@ -69,3 +69,5 @@ test "nothing overlaps, however the splits nest" (moves: List<Move>) {
 
   expect_tidy(lay_out(sketch_of(text + "join\n".repeat(depth))))
 }
+
+expect pairs(lay_out(sketch_of(small)).wires_along([3])) == "01 14 45 56 67"

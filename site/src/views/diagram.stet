@@ -3,7 +3,7 @@ import extra/zoomable { Zoomable }
 import ../drawing/layout { Layout, Node, Wire, block_height, lay_out }
 import ../notation/sketch { Point, Sketch }
 import ../pad
-import ../signal/chain { Effect }
+import ../signal/chain { Effect, Id }
 import ./editor
 
 table family(effect: Effect) -> Literal {
@@ -21,9 +21,14 @@ fn choose(sketch: Sketch, point: Point, is_finger: Bool) {
   if is_finger { pad.move_cursor(offset) } else { editor.go_to(offset) }
 }
 
-pub view Diagram(sketch: Sketch) {
+// The wires that feed the plotted point are lit, or those of a `route`, given by its branches.
+pub view Diagram(sketch: Sketch, route: List<Id>?) {
   live layout = lay_out(sketch)
-  live lit = @layout.wires_to(pad.point)
+  live lit = if route is some(branches) {
+    @layout.wires_along(branches)
+  } else {
+    @layout.wires_to(pad.point)
+  }
 
   <section class="diagram" aria-label="Block diagram">
     <Zoomable label="Block diagram" fills={true}>

@@ -12,7 +12,7 @@
 label { display: flex; align-items: center; gap: 0.4rem; }
 input { width: 5.5rem; min-height: 0; height: 1.75rem; padding-block: 0; text-align: end; }
 
-svg { flex: 1 0 7.25rem; width: 100%; min-height: 0; max-height: 12rem; }
+svg { flex: 1 0 auto; width: 100%; height: 7.25rem; max-height: 12rem; }
 .face { fill: var(--sidebar); stroke: var(--border); }
 .hand { fill: var(--tint); stroke: var(--tint); stroke-width: 1.75; stroke-linecap: round; }
 

@@ -5,13 +5,13 @@
   touch-action: pan-y;
   user-select: none;
   min-height: 12rem;
-  margin: 0.5rem 0.5rem 1.5rem 3.3rem;
+  margin: 0.5rem 0.5rem 1.8rem 3.3rem;
   color: var(--muted-foreground);
   font-size: 0.75rem;
   font-variant-numeric: tabular-nums;
 }
 
-.graph::before { content: "Hz"; position: absolute; top: calc(100% + 0.25rem); left: -2rem; }
+.graph::before { content: "Hz"; position: absolute; top: calc(100% + 0.45rem); left: -2rem; }
 .graph > *, span { position: absolute; }
 span { white-space: nowrap; }
 svg { width: 100%; height: 100%; }
@@ -21,7 +21,7 @@ svg { width: 100%; height: 100%; }
 .zero { border-color: var(--input); }
 
 .pitch-tick { inset-block: 0; border-left: 1px solid var(--border); }
-.pitch-tick span { top: calc(100% + 0.25rem); translate: -50%; }
+.pitch-tick span { top: calc(100% + 0.45rem); translate: -50%; }
 
 .curve {
   fill: none;

@@ -1,0 +1,16 @@
+.routes { padding: 0.6rem var(--gutter) 0.4rem; border-top: 1px solid var(--border); }
+
+header { display: flex; flex-wrap: wrap; align-items: baseline; gap: 0.1rem 1rem; margin-bottom: 0.2rem; }
+.verdict { max-height: 4.5lh; overflow: auto; font-size: 0.85rem; }
+
+@media (min-width: 900px) {
+  .routes :global(:is(td, th)) { height: 1.8rem; padding-block: 0; font-size: 0.82rem; }
+}
+
+.meter { display: inline-flex; align-items: center; gap: 0.75rem; white-space: nowrap; }
+.track { position: relative; width: clamp(4rem, 12vw, 20rem); height: 0.5rem; border-radius: 2px; background: var(--secondary); }
+.used { position: absolute; inset: 0 auto 0 0; border-radius: 2px; background: var(--success-mark); }
+.limit { position: absolute; inset-block: -0.3rem; border-left: 2px solid var(--foreground); }
+
+.late { color: var(--destructive); font-weight: 600; }
+.late .used { background: var(--destructive); }

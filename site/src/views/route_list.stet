@@ -1,0 +1,110 @@
+// Each route's declared delay, against the budget.
+import fields
+import extra/data_table
+import ../figures
+import ../notation/sketch { Sketch }
+import ../signal/chain { Id }
+import ../signal/routes { Route, Routes, find_routes }
+import ../signal/timing { Length, Rate }
+
+data Row { number: Int, name: Text, samples: Int }
+
+Row is fields.Fields
+
+fn row_id(row: Row) -> Text { "{row.number}" }
+
+// As in "16 + 56 = 72".
+fn addition(route: Route) -> Text {
+  terms: List<Text> = route.delays().map(delay => "{delay}")
+  if terms.size < 2 { "{route.samples}" } else { "{terms.join(" + ")} = {route.samples}" }
+}
+
+fn standing(samples: Int, allowed: Int) -> Text {
+  if samples > allowed { return "{figures.samples(samples - allowed)} over" }
+  if samples == allowed { "just fits" } else { "{allowed - samples} to spare" }
+}
+
+fn budget_text(budget: Length, rate: Rate) -> Text {
+  allowed = figures.samples(budget.as_budget(rate))
+  match budget {
+    :samples(_) => allowed
+    :time(nanoseconds) => "{figures.plain(F64(nanoseconds) / 1e6, 6)} ms ({allowed})"
+  }
+}
+
+// `on.trace` gives the branches of the route that the pointer is over.
+pub view RouteList(sketch: Sketch, on.trace: List<Id>?) {
+  live routes = find_routes(sketch.stages, sketch.rate, sketch.budget)
+  live allowed = sketch.budget?.as_budget(sketch.rate)
+  live rows = List.filled_by(@routes.all.size, number => {
+    Row { number, name: @routes.all[number].name(), samples: @routes.all[number].samples }
+  })
+
+  live longest = @rows.map(row => row.samples).max() else 0
+  live columns = [
+    data_table.column("name", "Route", cell_class: "wrap"),
+    data_table.column("samples", "Samples", cell_class: "wrap"),
+    data_table.column("time", "Time", numeric: true, has_data: false),
+    data_table.column("budget", "Budget", has_data: false),
+  ]
+  live table = data_table.table(@rows, row_id, @columns)
+
+  <section class="routes" aria-labelledby="routes">
+    <header>
+      <h2 id="routes">"Declared delay"</h2>
+      <Verdict routes={@routes} sketch={sketch}/>
+    </header>
+    <data_table.Table table={@table} label="Routes" on.pointerleave={on.trace(none)}>
+      view row(index, row) {
+        route = @routes.all.get(row.record.number) else return
+        <data_table.TableRow
+          table={@table}
+          index={index}
+          row={row}
+          on.pointermove={on.trace(route.branches())}
+        >
+          view cell(record, field) {
+            match field {
+              "name" => "{record.name}"
+              "samples" => "{addition(route)}"
+              "time" => "{figures.time(record.samples, sketch.rate)}"
+              else => if @allowed is some(allowed) {
+                <Meter samples={record.samples} allowed={allowed} longest={@longest}/>
+              } else {
+                "none"
+              }
+            }
+          }
+        </data_table.TableRow>
+      }
+    </data_table.Table>
+    if @rows.size > data_table.Query {}.page_size { <data_table.Footer table={@table}/> }
+  </section>
+}
+
+view Verdict(routes: Routes, sketch: Sketch) {
+  <p class="verdict" role="status">
+    match sketch.budget {
+      none => <span class="muted">"There's no budget yet. Add a line such as “budget 6 ms”."</span>
+      some(budget) if routes.late.is_empty() => <span class="success">
+        "Every route is within the budget of {budget_text(budget, sketch.rate)}."
+      </span>
+      some(budget) => <span class="danger">
+        "Over the budget of {budget_text(budget, sketch.rate)}: "
+        <b>{routes.late.map(route => route.name()).join(", ")}</b>
+      </span>
+    }
+  </p>
+}
+
+view Meter(samples: Int, allowed: Int, longest: Int) {
+  scale = 100.0 / F64(max(max(longest, allowed), 1))
+
+  <span class="meter" class.late={samples > allowed}>
+    <span class="track">
+      <span class="used" style.width="{F64(samples) * scale}%"></span>
+      <span class="limit" style.left="{F64(allowed) * scale}%"></span>
+    </span>
+    {standing(samples, allowed)}
+  </span>
+}

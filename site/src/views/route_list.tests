@@ -1,0 +1,49 @@
+import test_tabs { BrowserTab, css, open_tab }
+import ../steps { open_with, write }
+
+with test_tabs
+
+fn rows(tab: BrowserTab) -> List<Text> { tab.texts(css(".routes tbody tr")) }
+
+fn verdict(tab: BrowserTab) -> Text { tab.texts(css(".verdict")).join("") }
+
+test "the first sketch lists its routes, and names the late one" {
+  tab = open_tab("/")
+  expect rows(tab) == [
+    "aid › low 16 + 56 = 72 4.5 ms 8 samples over",
+    "aid › high 16 + 32 = 48 3 ms 16 to spare",
+    "leak 0 0 ms 64 to spare",
+  ]
+  expect verdict(tab) == "Over the budget of 4 ms (64 samples): aid › low"
+  (bars, limit) = (tab.bounding_boxes(css(".used")), tab.bounding_box(css(".late .limit")))
+  expect bars[1].width.is_near(bars[0].width * 48.0 / 72.0, 1.0)
+  expect (limit.x - bars[0].x).is_near(bars[0].width * 64.0 / 72.0, 1.0)
+}
+
+test "each delay is rounded before they're added, and that can break the budget" {
+  tab = open_with("budget 0.3 ms\n" + "delay 0.1 ms\n".repeat(3))
+  expect rows(tab) == ["direct 2 + 2 + 2 = 6 0.375 ms 2 samples over"]
+  expect verdict(tab) == "Over the budget of 0.3 ms (4 samples): direct"
+  write(tab, "rate 20k\nbudget 0.3 ms\n" + "delay 0.1 ms\n".repeat(3))
+  expect rows(tab) == ["direct 2 + 2 + 2 = 6 0.3 ms just fits"] and tab.count(css(".late")) == 0
+  expect verdict(tab) == "Every route is within the budget of 0.3 ms (6 samples)."
+}
+
+test "every late route is named, even one on a later page of the table" {
+  tab = open_with("budget 3 samples\n" + "split > a: b: delay 1 sample > join\n".repeat(5))
+  late = ["abbbb", "babbb", "bbabb", "bbbab", "bbbba", "bbbbb"]
+  expect verdict(tab).replace(" › ", "") == "Over the budget of 3 samples: {late.join(", ")}"
+  tab.click("Next page")
+  expect rows(tab).last() == "b › b › b › b › b 1 + 1 + 1 + 1 + 1 = 5 0.313 ms 2 samples over"
+  write(tab, "delay 1 ms")
+  expect rows(tab) == ["direct 16 1 ms none"]
+  expect verdict(tab) == "There's no budget yet. Add a line such as “budget 6 ms”."
+}
+
+test "pointing at a route lights it in the diagram" {
+  tab = open_with("split > aid: mute > leak: join")
+  tab.hover(css(".routes tbody tr:last-child"))
+  expect tab.count(css(".lit")) == 4
+  tab.hover(css("h1"))
+  expect tab.count(css(".lit")) == 7
+}
