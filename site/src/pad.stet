@@ -1,14 +1,19 @@
 // The text that's being edited, the cursor, and the sketch that they stand for.
 import extra/code_view
 import ./examples { Example }
+import ./notation/knobs { command_at, turned }
 import ./notation/phrases { Problem }
 import ./notation/sketch { Point, Sketch, read_sketch }
+import ./notation/words { Slot }
 
 pub var text: Text = Example.open_fit.source
 pub var cursor: Size = @text.size
 
 // The point in the diagram that the pointer is over.
 var touched: Point? = none
+
+// Whether the plot stays at the output, wherever the cursor is.
+pub var is_held = false
 
 // Most edits pass through text that can't be read, so the drawings hold still until it can.
 var last_sketch: Sketch? = none
@@ -19,17 +24,17 @@ live reading = read_sketch(@text)
 pub live problems: List<Problem> = if @reading is :refused(found) { found } else { [] }
 pub live sketch: Sketch? = if @reading is :accepted(found) { found } else { @last_sketch }
 
-live cursor_point = if @reading is :accepted(found) {
+pub live cursor_point = if @reading is :accepted(found) {
   found.point_at(@text, @cursor)
 } else {
   @last_point
 }
 
 // The point that's plotted. An edit can take away the one that's under the pointer.
-pub live point = if @touched is some(it) and @sketch is some(drawn) and drawn.has(it) {
-  it
-} else {
-  @cursor_point
+pub live point = match @sketch {
+  some(drawn) if @is_held => drawn.output()
+  some(drawn) if @touched is some(under) and drawn.has(under) => under
+  else => @cursor_point
 }
 
 task remember_what_was_drawn {
@@ -40,6 +45,15 @@ task remember_what_was_drawn {
 }
 
 pub fn move_cursor(offset: Size) { @cursor = offset }
+
+// The amount is found afresh, since a slider can move twice before the page is drawn again.
+pub fn turn(slot: Slot, number: F64) {
+  command = command_at(@text, @cursor) else return
+  amount = command.amounts.get(slot) else return
+  (@text, @cursor) = turned(@text, amount, number)
+}
+
+pub fn hold(is_held: Bool) { @is_held = is_held }
 
 pub fn touch(point: Point?) { @touched = point }
 

@@ -1,7 +1,9 @@
 // Turns the traces at a point into curves on a pair of axes.
 import ../figures
 import ../notation/sketch { Point, Sketch }
+import ../signal/chain { Stage }
 import ../signal/sweep { Notch, delay_range, notches, pitches }
+import ../signal/timing { half_rate }
 import ./axes { PitchAxis, ValueAxis, axis_over, pitch_axis }
 import ./probe { Aspect, Trace, Value, traces_at }
 
@@ -12,6 +14,8 @@ pub data Plot {
   across: PitchAxis,
   up: ValueAxis,
   curves: List<Curve>,
+  // The output's level, to show what a change at an earlier point does to the whole sketch.
+  backdrop: Text?,
   notches: List<Notch>,
   // The curves end at this pitch, which is short of the axis's end if they get too fine to draw.
   reach: F64,
@@ -23,35 +27,54 @@ pub fn plot_at(sketch: Sketch, point: Point, aspect: Aspect) -> Plot {
   stages = sketch.path_to(point)
   across = pitch_axis(sketch)
 
-  // A delay that every route shares turns the phase, but makes no ripple.
-  (least, most) = delay_range(stages)
-  sweep =
-    pitches(stages, sketch.rate, across.lowest, if aspect == :phase { most } else { most - least })
+  sweep = sweep_for(stages, sketch, aspect)
   traces = traces_at(sketch, point)
-  values = traces.map(trace => sweep.map(hertz => trace.value(aspect, hertz)))
+  values = traces.map(trace => spots_of(trace, aspect, sweep))
   main = values[values.size - 1]
-  up = axis_for(aspect, values)
-  positions = sweep.map(hertz => across.position(hertz))
+  output = if aspect == :level and point != sketch.output() { output_levels(sketch) } else { none }
+  up = axis_for(aspect, [output else []] + values)
   Plot {
     across,
     up,
     curves: List.filled_by(traces.size, i => Curve {
       trace: traces[i],
-      path: path_of(positions, values[i], aspect, up),
+      path: path_of(values[i], aspect, across, up),
     }),
+    backdrop: output.map(spots => path_of(spots, aspect, across, up)),
     notches: notches(stages, sketch.rate, sweep),
     reach: sweep[sweep.size - 1],
-    is_silent: main.all(value => value is :silent),
-    is_too_strong: main.any(value => value is :too_strong),
+    is_silent: main.all(spot => spot.value is :silent),
+    is_too_strong: main.any(spot => spot.value is :too_strong),
   }
 }
 
-fn axis_for(aspect: Aspect, traces: [List<Value>]) -> ValueAxis {
+type Spot { hertz: F64, value: Value }
+
+fn spots_of(trace: Trace, aspect: Aspect, sweep: [F64]) -> List<Spot> {
+  sweep.map(hertz => Spot { hertz, value: trace.value(aspect, hertz) })
+}
+
+fn sweep_for(stages: [Stage], sketch: Sketch, aspect: Aspect) -> List<F64> {
+  // A delay that every route shares turns the phase, but makes no ripple.
+  (least, most) = delay_range(stages)
+  ripple = if aspect == :phase { most } else { most - least }
+  pitches(stages, sketch.rate, pitch_axis(sketch).lowest, ripple)
+}
+
+// It's none if the output is too fine to be drawn whole.
+fn output_levels(sketch: Sketch) -> List<Spot>? {
+  sweep = sweep_for(sketch.stages, sketch, :level)
+  if sweep.last() != half_rate(sketch.rate) { return none }
+  output = Trace { name: "output", role: :main, stages: sketch.stages, rate: sketch.rate }
+  spots_of(output, :level, sweep)
+}
+
+fn axis_for(aspect: Aspect, traces: [List<Spot>]) -> ValueAxis {
   main = sorted_numbers(traces[traces.size - 1])
   match aspect {
     :phase => ValueAxis { bottom: -180.0, top: 180.0, step: 90.0 }
     :level => {
-      strongest = traces.filter_map(values => sorted_numbers(values).max()).max() else 0.0
+      strongest = traces.filter_map(spots => sorted_numbers(spots).max()).max() else 0.0
       axis_over(min((main.last() else 0.0) - 39.0, -19.0), max(strongest, 0.0) + 1.0)
     }
     :group_delay => {
@@ -65,17 +88,18 @@ fn axis_for(aspect: Aspect, traces: [List<Value>]) -> ValueAxis {
   }
 }
 
-fn sorted_numbers(values: [Value]) -> List<F64> {
-  values.filter_map(value => if value is :of(number) { some(number) } else { none }).sorted()
+fn sorted_numbers(spots: [Spot]) -> List<F64> {
+  spots.filter_map(spot => if spot.value is :of(number) { some(number) } else { none }).sorted()
 }
 
 // A curve may run this far past the top or the bottom, where it's cut off.
 const overshoot = 100.0
 
-fn path_of(positions: [F64], values: [Value], aspect: Aspect, up: ValueAxis) -> Text {
+fn path_of(spots: [Spot], aspect: Aspect, across: PitchAxis, up: ValueAxis) -> Text {
   var path = "", previous: F64? = none
-  for i, value in values {
-    y = match value {
+  for spot in spots {
+    x = across.position(spot.hertz)
+    y = match spot.value {
       :of(number) => up.position(number).clamp(-overshoot, 100.0 + overshoot)
       :silent if aspect == :level => 100.0 + overshoot
       :silent | :too_strong => {
@@ -86,7 +110,7 @@ fn path_of(positions: [F64], values: [Value], aspect: Aspect, up: ValueAxis) -> 
 
     // The pen is lifted where the phase wraps round.
     is_joined = previous is some(last) and (aspect != :phase or (y - last).abs() < 50.0)
-    path.add("{if is_joined { "L" } else { "M" }}{positions[i].round_to(3)},{y.round_to(2)} ")
+    path.add("{if is_joined { "L" } else { "M" }}{x.round_to(3)},{y.round_to(2)} ")
     previous = y
   }
 

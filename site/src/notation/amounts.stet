@@ -6,7 +6,7 @@ pub table Measure | noun: Str {
   decibels        | "gain in dB"
   factor          | "factor"
   milliseconds    | "time"
-  samples         | "count of samples"
+  samples         | "length"
   quality         | "q"
   order           | "order"
   crossover       | "lr order"

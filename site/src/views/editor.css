@@ -32,13 +32,15 @@
 
 .problems {
   flex: none;
-  max-height: 11rem;
   margin: 0;
   padding: 0;
   overflow: auto;
   list-style: none;
   background: var(--destructive-soft);
 }
+
+/* The list takes the sliders' place, so the field keeps its size. */
+.problems:has(li) { height: 12rem; }
 
 .problems button {
   display: block;

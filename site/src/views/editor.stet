@@ -3,14 +3,13 @@ import browser
 import extra/code_view
 import ../notation/phrases { Span, line_start }
 import ../pad
+import ./tuner { Tuner }
 
-// Mistakes are marked if there are any, and otherwise the part that's being plotted.
-live marked: List<Span> = if pad.problems.is_empty()
-    and pad.sketch is some(sketch)
-    and pad.point is :after(id) {
-  [sketch.spans[id]]
-} else {
-  pad.problems.map(problem => problem.span)
+// Mistakes are marked if there are any, and otherwise the part that's being looked at.
+fn marked() -> List<Span> {
+  if not pad.problems.is_empty() { return pad.problems.map(problem => problem.span) }
+  point = if pad.is_held { pad.cursor_point } else { pad.point }
+  if pad.sketch is some(sketch) and point is :after(id) { [sketch.spans[id]] } else { [] }
 }
 
 fn mark(span: Span) -> code_view.Mark {
@@ -41,7 +40,7 @@ pub view Editor() {
       <pad.SourceField
         id="source"
         aria-label="Sketch"
-        marks={@marked.map(mark)}
+        marks={marked().map(mark)}
         on.input={follow_caret()}
         on.click={follow_caret()}
         on.keyup={follow_caret()}
@@ -56,5 +55,6 @@ pub view Editor() {
         </li>
       }
     </ul>
+    if pad.problems.is_empty() and pad.sketch is some(sketch) { <Tuner rate={sketch.rate}/> }
   </section>
 }

@@ -34,6 +34,9 @@ svg { width: 100%; height: 100%; }
 .main { stroke-width: 2.25; }
 .before { stroke-dasharray: 4 4; }
 
+.backdrop { fill: var(--ring); opacity: 0.16; }
+.backdrop-key { top: 0.2rem; left: 0.5rem; color: var(--primary-text); }
+
 .unplotted {
   inset: 0;
   background: repeating-linear-gradient(135deg, var(--border) 0 1px, transparent 1px 7px);

@@ -27,6 +27,7 @@ pub view Graph(plot: Plot, aspect: Aspect, picked: F64, on.pick: F64) {
       role="img"
       aria-label="{aspect.label} against pitch"
     >
+      if plot.backdrop is some(path) { <path class="backdrop" d="{path}V200H0Z"/> }
       for i, curve in plot.curves key i {
         <path class="curve {curve.trace.role.name} tint-{curve.trace.tint}" d={curve.path}/>
       }
@@ -34,6 +35,7 @@ pub view Graph(plot: Plot, aspect: Aspect, picked: F64, on.pick: F64) {
     for i, notch in plot.notches key i {
       <div class="notch" style.left="{plot.across.position(notch.hertz)}%"></div>
     }
+    if plot.backdrop is not none { <span class="backdrop-key">"shaded: the output"</span> }
     <div class="picked" style.left="{plot.across.position(picked)}%"></div>
     if plot.is_silent {
       <p class="remark">"Silence. Nothing comes through here."</p>

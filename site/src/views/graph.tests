@@ -12,9 +12,9 @@ fn number_in(label: Str) -> F64 {
 fn read_curve(tab: BrowserTab, selector: Str = ".main") -> List<(F64, F64)> {
   ticks = tab.texts(css(".level-tick span")).map(label => number_in(label))
   (top, bottom) = (ticks[0], ticks[ticks.size - 1])
-  path = tab.attribute(css(".curve{selector}"), "d") else ""
+  path = tab.attribute(css(".graph {selector}"), "d") else ""
   expect path.size > 1000
-  path.trim().split(' ').list().map(step => {
+  path.cut('V').0.trim().split(' ').list().map(step => {
     (x, y) = step[1..].cut(',')
     (50.0 * 160.0.pow(number_in(x) / 100.0), top + (bottom - top) * number_in(y else "") / 100.0)
   })
@@ -35,6 +35,17 @@ test "the curve is of the point that the cursor is at" {
   expect read_curve(tab).all(((_, level)) => level.is_near(13.02, 0.01))
   tab.press("up")
   expect read_curve(tab).all(((_, level)) => level.is_near(7.0, 0.01))
+  expect read_curve(tab, selector: ".backdrop").all(((_, level)) => level.is_near(13.02, 0.01))
+}
+
+test "the plot can be held at the output while an earlier block is tuned" {
+  tab = open_with("gain 7 dB\ngain 1 dB")
+  tab.click("Keep the plot at the output")
+  tab.click(css(".block", showing: "+7"))
+  tab.type("gain in dB", "100")
+  expect read_curve(tab).all(((_, level)) => level.is_near(11.0, 0.01))
+  tab.click("Keep the plot at the output")
+  expect read_curve(tab).all(((_, level)) => level.is_near(10.0, 0.01))
 }
 
 test "the other tabs draw the phase and the group delay" {

@@ -1,0 +1,62 @@
+// A knob turns one amount in the text, by writing another in its place.
+import ../figures
+import ../signal/timing { Rate, half_rate }
+import ./amounts { Amount, Measure }
+import ./commands { Command, read_command }
+import ./phrases { phrases, span_at }
+
+pub fn command_at(text: Str, cursor: Size) -> Command? {
+  all = phrases(text)
+  phrase = all[try span_at(all.map(it => it.span), text, cursor)]
+  if phrase.is_name { return none }
+  read_command(phrase) catch _ { return none }
+}
+
+// The numbers that a knob can stop at, in rising order.
+pub fn stops(measure: Measure, rate: Rate) -> List<F64> {
+  match measure {
+    :hertz => List
+      .filled_by(300, i => figures.three_digits(1000.0 * (F64(i - 136) / 24.0).exp2()))
+      .filter(hertz => hertz <= half_rate(rate))
+    :decibels => List.filled_by(201, i => F64(i - 80) / 2.0)
+    :factor => List.filled_by(201, i => F64(i - 100) / 50.0)
+    :milliseconds => List.filled_by(121, i => F64(i) / 8.0)
+    :samples => List.filled_by(rate * 15 / 1000 + 1, i => F64(i))
+    :quality => List.filled_by(61, i => figures.three_digits((F64(i - 20) / 8.0).exp2()))
+    :order => List.filled_by(8, i => F64(i + 1))
+    :crossover => [2.0, 4.0, 6.0, 8.0]
+  }
+}
+
+pub fn nearest_stop(numbers: [F64], wanted: F64) -> Int {
+  var nearest = 0
+  for i, number in numbers {
+    if (number - wanted).abs() < (numbers[nearest] - wanted).abs() { nearest = i }
+  }
+
+  nearest
+}
+
+pub fn written(measure: Measure, number: F64) -> Text {
+  digits = figures.plain(number, 6)
+  match measure {
+    :hertz => figures.hertz(number)
+    :decibels => "{digits} dB"
+    :factor => "{digits}x"
+    :milliseconds => "{digits} ms"
+    :samples => if number == 1.0 { "1 sample" } else { "{digits} samples" }
+    :quality => "q {digits}"
+    :order => "order {digits}"
+    :crossover => "lr{digits}"
+  }
+}
+
+// Returns the new text, and the offset at which the new amount ends.
+pub fn turned(text: Str, amount: Amount, number: F64) -> (Text, Size) {
+  head: Text = "{text[..amount.span.start]}{written(amount.measure, number)}"
+  tail = text[amount.span.end..]
+
+  // In "500q2", the unit that's added would run into the q.
+  gap = if tail.bytes.first() is some('a'..='z' | 'A'..='Z') { " " } else { "" }
+  ("{head}{gap}{tail}", head.size)
+}

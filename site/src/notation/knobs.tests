@@ -1,0 +1,29 @@
+import ./sketch { read_sketch }
+
+test "every stop of every knob gives a sketch that's accepted, with the knob at that stop" {
+  rate: Rate = each(8000, 11_025, 192_000)
+  phrase = each(
+    "peak 500q2 3dB",
+    "gain x2",
+    "delay 1ms",
+    "budget 3 samples",
+    "lowpass 1k lr4",
+    "allpass 1k order 1",
+  )
+  text: Text = "rate {rate} # é\n{phrase}"
+  command = command_at(text, text.size) else panic("there's no command")
+  for slot, amount in command.amounts {
+    numbers = stops(amount.measure, rate)
+    for i, number in numbers {
+      (changed, cursor) = turned(text, amount, number)
+      expect read_sketch(changed) is :accepted(_)
+      expect nearest_stop(
+        numbers,
+        command_at(changed, cursor)?.amounts.get(slot)?.number else -99.0,
+      ) == i
+    }
+  }
+}
+
+expect command_at("split > aid:", 12) is none
+expect command_at("lowpass 1 parsec", 3) is none

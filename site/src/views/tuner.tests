@@ -1,0 +1,31 @@
+import test_tabs { css }
+import ../steps { open_with }
+
+with test_tabs
+
+test "a slider rewrites its own amount, and the plot follows" {
+  tab = open_with("peak 2k 3dB # é\ninvert")
+  tab.press("up")
+  tab.type("frequency", "136")
+  tab.type("gain in dB", "55")
+  expect tab.value("Sketch") == "peak 1 kHz -12.5 dB # é\ninvert"
+  expect tab.texts(css(".legend li")) == ["before 0 dB 0°", "here −12.5 dB 0°"]
+}
+
+test "a slider shows its own amount as the cursor goes from one to another" {
+  tab = open_with("delay 200 samples\ndelay 1 ms")
+  expect tab.value("time") == "8"
+  tab.press("up")
+  expect tab.value("length") == "200"
+}
+
+test "a drag goes on while the text changes length under it" {
+  tab = open_with("budget 1 ms > delay 9 ms > invert")
+  tab.click(css(".block.delay"))
+  tab.point_at("time", 60.0, 10.0)
+  tab.pointer_down()
+  for x in [83.0, 41.0, -20.0] { tab.point_at("time", x, 10.0) }
+  tab.pointer_up()
+  expect tab.value("Sketch") == "budget 1 ms > delay 0 ms > invert"
+  expect tab.has_text(css(".verdict"), "Every route is within")
+}
