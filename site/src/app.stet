@@ -1,12 +1,14 @@
 import icons { Icon }
 import site
 import extra/panes { Pane, Panes }
+import widgets/tooltips
 import ./pad
 import ./signal/chain { Id }
 import ./views/diagram { Diagram }
 import ./views/editor { Editor }
 import ./views/response { Response }
 import ./views/route_list { RouteList }
+import ./views/toolbar { Toolbar }
 
 const config = site.Config { base: "./", render: :in_browser }
 
@@ -27,9 +29,10 @@ task follow_window {
 }
 
 view Page() {
-  <div class="app" class.fills={@is_wide}>
+  <div class="app" class.fills={@is_wide} on.keydown={editor.hear_undo_keys(event)}>
     <header>
       <h1><Icon name={icons.ear}/>"Audio Path Sketchpad"</h1>
+      <Toolbar/>
     </header>
     <main>
       if @is_wide {
@@ -43,6 +46,7 @@ view Page() {
         <Preview/>
       }
     </main>
+    <tooltips.Tooltips/>
   </div>
 }
 

@@ -1,13 +1,23 @@
 // The text that's being edited, the cursor, and the sketch that they stand for.
+import storage
 import extra/code_view
+import ./edits { Direction, Edits, end_of_change }
 import ./examples { Example }
 import ./notation/knobs { command_at, turned }
 import ./notation/phrases { Problem }
 import ./notation/sketch { Point, Sketch, read_sketch }
 import ./notation/words { Slot }
 
-pub var text: Text = Example.open_fit.source
+const first_sketch: Text = Example.open_fit.source
+
+live saved = storage.slot("sketch", first_sketch, on.outside_change: follow_other_tab())
+
+pub var text: Text = @saved.value
 pub var cursor: Size = @text.size
+var edits = Edits(@text)
+
+pub live can_undo = @edits.can_undo(@text)
+pub live can_redo = @edits.can_redo(@text)
 
 // The point in the diagram that the pointer is over.
 var touched: Point? = none
@@ -42,6 +52,30 @@ task remember_what_was_drawn {
 
   (@last_sketch, @last_point) = (@sketch, @cursor_point)
   @touched = none
+}
+
+task save_and_settle {
+  restart on @text
+
+  if @text != @saved.value { @saved.set(@text) }
+
+  // A burst of typing or of sliding is undone as one step.
+  await sleep(700ms)
+  @edits.settle(@text)
+}
+
+// The history starts over, or Undo would erase the other tab's work.
+fn follow_other_tab() {
+  @text = @saved.value
+  @cursor = @text.size
+  @edits = Edits(@text)
+}
+
+pub fn step(direction: Direction) {
+  restored = @edits.step(direction, @text)
+  if restored != @text {
+    (@cursor, @text) = (end_of_change(@text, restored), restored)
+  }
 }
 
 pub fn move_cursor(offset: Size) { @cursor = offset }

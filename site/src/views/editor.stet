@@ -24,6 +24,18 @@ pub fn go_to(offset: Size) {
   Window.place_caret("source", pad.text.first_bytes(offset))
 }
 
+pub fn hear_undo_keys(event: KeyEvent) {
+  if not (event.ctrl or event.meta) or event.alt { return }
+  match event.key {
+    "z" | "Z" => pad.step(if event.shift { :redo } else { :undo })
+    "y" => pad.step(:redo)
+    else => return
+  }
+
+  event.prevent_default()
+  if event.in_text_field { go_to(pad.cursor) }
+}
+
 fn follow_caret() {
   // A field without the focus moves its caret when its text is replaced, which nobody asked for.
   field = document.active_element?.as<HTMLTextAreaElement>() else return
