@@ -1,6 +1,8 @@
 import icons { Icon }
 import site
 import extra/panes { Pane, Panes }
+import widgets/dialog
+import widgets/toasts
 import widgets/tooltips
 import ./pad
 import ./signal/chain { Id }
@@ -47,6 +49,8 @@ view Page() {
       }
     </main>
     <tooltips.Tooltips/>
+    <toasts.ToastList/>
+    <dialog.ConfirmDialog/>
   </div>
 }
 

@@ -71,6 +71,12 @@ fn follow_other_tab() {
   @edits = Edits(@text)
 }
 
+pub fn replace_text(text: Str) {
+  @edits.settle(@text)
+  (@text, @cursor) = (text, text.size)
+  @edits.settle(@text)
+}
+
 pub fn step(direction: Direction) {
   restored = @edits.step(direction, @text)
   if restored != @text {
