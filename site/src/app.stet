@@ -6,11 +6,14 @@ import widgets/toasts
 import widgets/tooltips
 import ./pad
 import ./signal/chain { Id }
+import ./speaker { Speaker, WebAudio }
 import ./views/diagram { Diagram }
 import ./views/editor { Editor }
 import ./views/response { Response }
 import ./views/route_list { RouteList }
 import ./views/toolbar { Toolbar }
+
+with Speaker = WebAudio {}
 
 const config = site.Config { base: "./", render: :in_browser }
 

@@ -9,6 +9,7 @@ import ../pad
 import ../signal/sweep { Notch }
 import ./dial { Dial }
 import ./graph { Graph }
+import ./listen { Listen }
 
 const most_notches_listed = 6
 
@@ -22,6 +23,7 @@ pub view Response(sketch: Sketch) {
   <section class="response" aria-labelledby="point">
     <header>
       <h2 id="point">"Response " <em>{labels.point_name(sketch, pad.point)}</em></h2>
+      <Listen/>
       <tabs.Tabs
         id="aspect"
         aria-label="What to plot"
