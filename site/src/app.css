@@ -35,23 +35,29 @@ h1 :global(svg) {
   min-height: 100%;
 }
 
+/* On a phone, the plot comes just under the sliders that change it. */
+.app:not(.fills) :global(.response) { order: -1; border-block: 1px solid var(--border); }
+.app:not(.fills) .out-of-date { order: -2; translate: 0 -100%; top: 1.75rem; }
+
 .stale > :global(section) {
   opacity: 0.45;
   filter: grayscale(1);
-  transition: opacity 0.2s, filter 0.2s;
+  transition: opacity 0.3s 0.3s, filter 0.3s 0.3s;
 }
 
 /* It takes no room, so that the drawings don't jump at each half-typed word. */
-.preview .held {
+.preview .out-of-date {
   position: sticky;
   top: 0;
   z-index: 5;
   height: 1.75rem;
   margin-bottom: -1.75rem;
+  align-self: start;
   align-content: center;
+  padding-inline: var(--gutter);
+  border-end-end-radius: var(--radius);
   background: var(--warning-soft);
   color: var(--warning);
   font-size: 0.8rem;
   line-height: 1;
-  text-align: center;
 }

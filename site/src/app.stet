@@ -69,9 +69,7 @@ view Preview() {
   <div class="preview" class.stale={not pad.problems.is_empty()}>
     if pad.sketch is some(sketch) {
       if pad.problems.first() is some(problem) {
-        <p class="held">
-          "Out of date. This is an earlier sketch, until line {problem.span.line} is mended."
-        </p>
+        <p class="out-of-date">"Out of date until line {problem.span.line} is mended."</p>
       }
       <Diagram sketch={sketch} route={@traced}/>
       <Response sketch={sketch}/>

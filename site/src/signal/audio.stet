@@ -1,6 +1,6 @@
 // Runs a loop of sound through a chain, sample by sample, so that it can be heard.
 import random
-import ./chain { Effect, Stage }
+import ./chain { Branch, Effect, Stage }
 import ./filter { Filter, Quadratic, Section }
 import ./response { factor_of }
 import ./timing { Rate }
@@ -11,18 +11,20 @@ pub fn process(stages: [Stage], take input: List<F64>) -> List<F64> {
   for stage in stages {
     signal = match stage {
       :block(block) => apply(block.effect, signal)
-      :split(_, branches, _) => {
-        var sum = List.filled(signal.size, 0.0)
-        for branch in branches {
-          for i, sample in process(branch.chain, signal) { sum[i] += sample }
-        }
-
-        sum
-      }
+      :split(_, branches, _) => joined(branches, signal)
     }
   }
 
   signal
+}
+
+fn joined(branches: [Branch], signal: [F64]) -> List<F64> {
+  var sum = List.filled(signal.size, 0.0)
+  for branch in branches {
+    for i, sample in process(branch.chain, signal) { sum[i] += sample }
+  }
+
+  sum
 }
 
 fn apply(effect: Effect, signal: [F64]) -> List<F64> {

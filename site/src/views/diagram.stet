@@ -1,10 +1,14 @@
 // The block diagram. Pointing at a part plots it, and clicking moves the cursor to its words.
+// From the keyboard, each part is reached by moving the cursor in the text.
 import extra/zoomable { Zoomable }
 import ../drawing/layout { Layout, Node, Wire, block_height, lay_out }
 import ../notation/sketch { Point, Sketch }
 import ../pad
 import ../signal/chain { Effect, Id }
 import ./editor
+
+// A small diagram grows to fill its frame, but only this far.
+const largest_scale = 1.3
 
 table family(effect: Effect) -> Literal {
   :filter(_)                                => "filter"
@@ -34,8 +38,8 @@ pub view Diagram(sketch: Sketch, route: List<Id>?) {
     <Zoomable label="Block diagram" fills={true}>
       <svg
         viewBox="0 0 {@layout.width} {@layout.height}"
-        width={@layout.width}
-        height={@layout.height}
+        width={F64(@layout.width) * largest_scale}
+        height={F64(@layout.height) * largest_scale}
         role="img"
         aria-label="The sketch's blocks and wires"
       >
@@ -44,6 +48,7 @@ pub view Diagram(sketch: Sketch, route: List<Id>?) {
         for i, node in @layout.nodes key i {
           <g
             class="node"
+            role="presentation"
             class.plotted={node.point == pad.point}
             transform="translate({node.center()} {node.y})"
             on.pointermove={if not event.touch { pad.touch(node.point) }}

@@ -5,6 +5,7 @@
   align-items: center;
   gap: 0.3rem;
   min-width: 0;
+  padding-top: 0.4rem;
   font-size: 0.8rem;
   font-variant-numeric: tabular-nums;
 }

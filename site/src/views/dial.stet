@@ -23,7 +23,12 @@ pub view Dial(traces: [Trace], aspect: Aspect, hertz: F64, on.pick: F64) {
       />
       "Hz"
     </label>
-    <svg viewBox="-50 -50 100 100" role="img" aria-label="The strength and phase of each signal">
+    <svg
+      viewBox="-50 -50 100 100"
+      role="img"
+      data-tip="A hand's length is its strength, and its angle is its phase"
+      aria-label="The strength and phase of each signal"
+    >
       <circle class="face" r={radius}/>
       <path class="face" d="M-{radius} 0H{radius}M0 -{radius}V{radius}"/>
       for i, (trace, tip) in hands(traces, hertz) key i {

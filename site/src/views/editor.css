@@ -36,7 +36,6 @@
   padding: 0;
   overflow: auto;
   list-style: none;
-  background: var(--destructive-soft);
 }
 
 /* The list takes the sliders' place, so the field keeps its size. */
@@ -46,6 +45,8 @@
   display: block;
   width: 100%;
   padding: 0.6rem var(--gutter);
+  border-radius: 0;
+  background: var(--destructive-soft);
   color: var(--destructive);
   text-align: start;
   overflow-wrap: anywhere;

@@ -54,7 +54,7 @@ pub view Editor() {
         aria-label="Sketch"
         marks={marked().map(mark)}
         on.input={follow_caret()}
-        on.click={follow_caret()}
+        on.pointerup={follow_caret()}
         on.keyup={follow_caret()}
       />
     </div>

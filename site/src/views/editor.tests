@@ -17,10 +17,9 @@ test "a filter beyond half the rate is refused until the rate is raised" {
   tab = open_with("rate 16k\nlowpass 9k")
   expect tab.texts(css(".problems li"))
     == ["Line 2 Refused: 9 kHz is beyond 8 kHz, which is half the sample rate."]
-  expect tab.texts(css(".held"))
-    == ["Out of date. This is an earlier sketch, until line 2 is mended."]
+  expect tab.texts(css(".out-of-date")) == ["Out of date until line 2 is mended."]
   write(tab, "rate 18k\nlowpass 9k")
-  expect tab.count(css(".problems li")) == 0 and tab.count(css(".held")) == 0
+  expect tab.count(css(".problems li")) == 0 and tab.count(css(".out-of-date")) == 0
 }
 
 test "a mistake leads to its place in the text" {

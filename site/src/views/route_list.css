@@ -8,7 +8,7 @@ header { display: flex; flex-wrap: wrap; align-items: baseline; gap: 0.1rem 1rem
 }
 
 .meter { display: inline-flex; align-items: center; gap: 0.75rem; white-space: nowrap; }
-.track { position: relative; width: clamp(4rem, 12vw, 20rem); height: 0.5rem; border-radius: 2px; background: var(--secondary); }
+.track { position: relative; width: clamp(2.5rem, 16vw - 2rem, 20rem); height: 0.5rem; border-radius: 2px; background: var(--secondary); }
 .used { position: absolute; inset: 0 auto 0 0; border-radius: 2px; background: var(--success-mark); }
 .limit { position: absolute; inset-block: -0.3rem; border-left: 2px solid var(--foreground); }
 
