@@ -21,7 +21,7 @@ pub fn process(stages: [Stage], take input: List<F64>) -> List<F64> {
 fn joined(branches: [Branch], signal: [F64]) -> List<F64> {
   var sum = List.filled(signal.size, 0.0)
   for branch in branches {
-    for i, sample in process(branch.chain, signal) { sum[i] += sample }
+    for i, sample in process(branch.chain, copy signal) { sum[i] += sample }
   }
 
   sum

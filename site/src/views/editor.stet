@@ -17,11 +17,17 @@ fn mark(span: Span) -> code_view.Mark {
   code_view.Mark { line: span.line, start: span.start - margin, end: span.end - margin }
 }
 
-// Moves the field's own caret too.
-pub fn go_to(offset: Size) {
+// Moves the field's own caret too. A browser scrolls to the caret only as the field gets the focus.
+pub action go_to(offset: Size) {
+  restart if running
+
   pad.move_cursor(offset)
-  Window.focus("source")
-  Window.place_caret("source", pad.text.first_bytes(offset))
+  await next_draw()
+  field = document.element("textarea#source")
+  caret = pad.text.first_bytes(offset).utf16_size()
+  field.blur()
+  field.set_selection_range(caret, caret)
+  field.focus()
 }
 
 pub fn hear_undo_keys(event: KeyEvent) {

@@ -29,3 +29,11 @@ test "a mistake leads to its place in the text" {
   expect tab.value("Sketch") == "mute\ninvert"
   expect heading(tab) == "Response after the mute"
 }
+
+test "a long sketch scrolls to the block that's clicked" {
+  tab = open_with("delay 1 ms{"\n".repeat(80)}invert")
+  for block in [".block.gain", ".block.delay"] {
+    tab.click(css(block))
+    expect tab.bounding_boxes(css(".is-marked"))[0].overlaps(tab.bounding_box(css(".source")))
+  }
+}
