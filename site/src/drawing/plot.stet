@@ -5,7 +5,7 @@ import ../signal/chain { Stage }
 import ../signal/sweep { Notch, delay_range, notches, pitches }
 import ../signal/timing { half_rate }
 import ./axes { PitchAxis, ValueAxis, axis_over, pitch_axis }
-import ./probe { Aspect, Trace, Value, traces_at }
+import ./probe { Aspect, Feed, Trace, Value, traces_at }
 
 // `path` is SVG's path data, in a box of 100 by 100.
 pub data Curve { trace: Trace, path: Text }
@@ -26,10 +26,10 @@ pub data Plot {
 pub fn plot_at(sketch: Sketch, point: Point, aspect: Aspect) -> Plot {
   stages = sketch.path_to(point)
   across = pitch_axis(sketch)
-
   sweep = sweep_for(stages, sketch, aspect)
   traces = traces_at(sketch, point)
-  values = traces.map(trace => spots_of(trace, aspect, sweep))
+  feeds = sweep.map(hertz => traces[0].feed(hertz))
+  values = traces.map(trace => spots_of(trace, aspect, feeds))
   main = values[values.size - 1]
   output = if aspect == :level and point != sketch.output() { output_levels(sketch) } else { none }
   up = axis_for(aspect, [output else []] + values)
@@ -50,8 +50,8 @@ pub fn plot_at(sketch: Sketch, point: Point, aspect: Aspect) -> Plot {
 
 type Spot { hertz: F64, value: Value }
 
-fn spots_of(trace: Trace, aspect: Aspect, sweep: [F64]) -> List<Spot> {
-  sweep.map(hertz => Spot { hertz, value: trace.value(aspect, hertz) })
+fn spots_of(trace: Trace, aspect: Aspect, feeds: [Feed]) -> List<Spot> {
+  feeds.map(feed => Spot { hertz: feed.tone.hertz, value: trace.value(aspect, feed) })
 }
 
 fn sweep_for(stages: [Stage], sketch: Sketch, aspect: Aspect) -> List<F64> {
@@ -66,7 +66,7 @@ fn output_levels(sketch: Sketch) -> List<Spot>? {
   sweep = sweep_for(sketch.stages, sketch, :level)
   if sweep.last() != half_rate(sketch.rate) { return none }
   output = Trace { name: "output", role: :main, stages: sketch.stages, rate: sketch.rate }
-  spots_of(output, :level, sweep)
+  spots_of(output, :level, sweep.map(hertz => output.feed(hertz)))
 }
 
 fn axis_for(aspect: Aspect, traces: [List<Spot>]) -> ValueAxis {

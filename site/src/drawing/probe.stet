@@ -4,7 +4,7 @@ import ../figures
 import ../notation/sketch { Point, Sketch }
 import ../signal/chain { Stage }
 import ../signal/phasor { Phasor }
-import ../signal/response { Tone, response }
+import ../signal/response { Tone, response, through }
 import ../signal/sweep { silent_level }
 import ../signal/timing { Rate }
 import ./labels
@@ -17,58 +17,75 @@ pub table Aspect | label: Str {
 
 pub type Role = main | before | branch
 
-pub data Trace { name: Text, role: Role, tint: Int = 0, stages: List<Stage>, rate: Rate }
+// All the traces at a point share their `lead`, and then go through `stages` of their own.
+pub data Trace {
+  name: Text,
+  role: Role,
+  tint: Int = 0,
+  lead: List<Stage> = [],
+  stages: List<Stage> = [],
+  rate: Rate,
+}
 
 // At a join these are its branches, and at a block, what goes into it. The main trace is last.
 pub fn traces_at(sketch: Sketch, point: Point) -> List<Trace> {
-  main = Trace { name: "here", role: :main, stages: sketch.path_to(point), rate: sketch.rate }
-  last = main.stages.last() else return [main]
-  lead = main.stages[..main.stages.size - 1]
-  :split(_, branches, _) = last
-    else return [Trace { name: "before", role: :before, stages: lead, rate: sketch.rate }, main]
+  var lead = sketch.path_to(point)
+  last = lead.pop() else return [Trace { name: "here", role: :main, rate: sketch.rate }]
+  main = Trace { name: "here", role: :main, lead, stages: [last], rate: sketch.rate }
+  :split(_, branches, _) =
+    last else return [Trace { ..main, name: "before", role: :before, stages: [] }, main]
   parts = branches.map(branch => Trace {
+    ..main,
     name: branch.name,
     role: :branch,
     tint: labels.tint(sketch, branch.id),
-    stages: lead + branch.chain,
-    rate: sketch.rate,
+    stages: branch.chain,
   })
 
   parts + [Trace { ..main, name: "sum" }]
 }
 
-pub fn Trace.at(self, hertz: F64) -> Phasor { response(@stages, Tone { hertz, rate: @rate }) }
+// What the lead makes of a tone, and of one just below it, from which the group delay is found.
+// A plot works this out once for all its traces.
+pub type Feed { pub readonly tone: Tone, signal: Phasor, lower: Tone, lower_signal: Phasor }
+
+pub fn Trace.feed(self, hertz: F64) -> Feed {
+  (tone, lower) = (Tone { hertz, rate: @rate }, Tone { hertz: hertz - 1e-6, rate: @rate })
+  Feed { tone, signal: response(@lead, tone), lower, lower_signal: response(@lead, lower) }
+}
+
+pub fn Trace.at(self, feed: Feed) -> Phasor { through(@stages, feed.tone, feed.signal) }
 
 // Many large gains in a row can be too much for a float.
 pub type Value = silent | too_strong | of(F64)
 
 // In decibels, degrees or milliseconds.
-pub fn Trace.value(self, aspect: Aspect, hertz: F64) -> Value {
-  tone = @at(hertz)
-  if not tone.power().is_finite() { return :too_strong }
-  decibels = tone.decibels()
+pub fn Trace.value(self, aspect: Aspect, feed: Feed) -> Value {
+  signal = @at(feed)
+  if not signal.power().is_finite() { return :too_strong }
+  decibels = signal.decibels()
   if decibels <= silent_level { return :silent }
   :of(match aspect {
     :level => decibels
-    :phase => degrees(tone)
-    :group_delay => @group_delay(tone, hertz)
+    :phase => degrees(signal)
+    :group_delay => @group_delay(signal, feed)
   })
 }
 
 // Half a turn is always +180, so that rounding can't flick an inverted signal between the two.
-fn degrees(tone: Phasor) -> F64 {
-  angle = tone.angle().to_degrees()
+fn degrees(signal: Phasor) -> F64 {
+  angle = signal.angle().to_degrees()
   if angle < -179.999999 { 180.0 } else { angle }
 }
 
 // This is how fast the phase falls as the pitch rises, so it includes the filters' own delay.
-fn Trace.group_delay(self, tone: Phasor, hertz: F64) -> F64 {
-  lower = hertz - 1e-6
-  @at(lower).over(tone).angle() / (tau * (hertz - lower)) * 1000.0
+fn Trace.group_delay(self, signal: Phasor, feed: Feed) -> F64 {
+  fall = through(@stages, feed.lower, feed.lower_signal).over(signal).angle()
+  1000.0 * fall / (tau * (feed.tone.hertz - feed.lower.hertz))
 }
 
-pub fn Trace.reading(self, aspect: Aspect, hertz: F64) -> Text {
-  match @value(aspect, hertz) {
+pub fn Trace.reading(self, aspect: Aspect, feed: Feed) -> Text {
+  match @value(aspect, feed) {
     :silent => "silent"
     :too_strong => "too strong"
     :of(number) => aspect.write(number)

@@ -2,7 +2,7 @@ import ../notation/reading { sketch_of }
 
 fn readings(text: Str, aspect: Aspect, hertz: F64) -> List<Text> {
   sketch = sketch_of(text)
-  traces_at(sketch, sketch.output()).map(it => "{it.name} {it.reading(aspect, hertz)}")
+  traces_at(sketch, sketch.output()).map(it => "{it.name} {it.reading(aspect, it.feed(hertz))}")
 }
 
 test "a join shows each branch, with what came before the split" {
