@@ -33,6 +33,7 @@ pub fn plot_at(sketch: Sketch, point: Point, aspect: Aspect) -> Plot {
   main = values[values.size - 1]
   output = if aspect == :level and point != sketch.output() { output_levels(sketch) } else { none }
   up = axis_for(aspect, [output else []] + values)
+  reach = sweep[sweep.size - 1]
   Plot {
     across,
     up,
@@ -42,8 +43,8 @@ pub fn plot_at(sketch: Sketch, point: Point, aspect: Aspect) -> Plot {
     }),
     backdrop: output.map(spots => path_of(spots, aspect, across, up)),
     notches: notches(stages, sketch.rate, sweep),
-    reach: sweep[sweep.size - 1],
-    is_silent: main.all(spot => spot.value is :silent),
+    reach,
+    is_silent: reach == across.highest and main.all(spot => spot.value is :silent),
     is_too_strong: main.any(spot => spot.value is :too_strong),
   }
 }
@@ -61,29 +62,29 @@ fn sweep_for(stages: [Stage], sketch: Sketch, aspect: Aspect) -> List<F64> {
   pitches(stages, sketch.rate, pitch_axis(sketch).lowest, ripple)
 }
 
-// It's none if the output is too fine to be drawn whole.
+// It's none if the output can't be drawn whole.
 fn output_levels(sketch: Sketch) -> List<Spot>? {
   sweep = sweep_for(sketch.stages, sketch, :level)
   if sweep.last() != half_rate(sketch.rate) { return none }
   output = Trace { name: "output", role: :main, stages: sketch.stages, rate: sketch.rate }
-  spots_of(output, :level, sweep.map(hertz => output.feed(hertz)))
+  spots = spots_of(output, :level, sweep.map(hertz => output.feed(hertz)))
+  if spots.any(spot => spot.value is :too_strong) { none } else { spots }
 }
 
+// The main trace is last.
 fn axis_for(aspect: Aspect, traces: [List<Spot>]) -> ValueAxis {
-  main = sorted_numbers(traces[traces.size - 1])
+  numbers = traces.map(spots => sorted_numbers(spots))
   match aspect {
     :phase => ValueAxis { bottom: -180.0, top: 180.0, step: 90.0 }
     :level => {
-      strongest = traces.filter_map(spots => sorted_numbers(spots).max()).max() else 0.0
-      axis_over(min((main.last() else 0.0) - 39.0, -19.0), max(strongest, 0.0) + 1.0)
+      strongest = numbers.filter_map(levels => levels.max()).max() else 0.0
+      main_peak = numbers[numbers.size - 1].max() else 0.0
+      axis_over(min(main_peak - 39.0, -19.0), max(strongest, 0.0) + 1.0)
     }
     :group_delay => {
-      if main.is_empty() { return axis_over(-0.1, 1.0) }
-
       // The delay shoots off at a notch, so the extremes don't set the scale.
-      extremes = main.size / 25
-      high = max(main[main.size - 1 - extremes] * 1.2, 1.0)
-      axis_over(min(main[extremes], -0.1), high)
+      usual = numbers.flat_map(times => times[times.size / 25..times.size - times.size / 25])
+      axis_over(min(usual.min() else 0.0, -0.1), max(1.2 * (usual.max() else 0.0), 1.0))
     }
   }
 }

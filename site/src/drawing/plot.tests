@@ -38,3 +38,11 @@ test "extreme sketches give plots with no NaN in them" (aspect: Aspect) {
 
 expect plot_of("split > a: invert > b: join").is_silent and not plot_of("lowpass 50 lr8").is_silent
 expect plot_of("gain 120 dB\n".repeat(70)).is_too_strong
+
+test "a plot that stops short doesn't call the whole path silent" {
+  expect not plot_of("highpass 7k lr8 > split > a: delay 1000 ms > b: join").is_silent
+}
+
+test "the group delay's axis has room for a weak, slow branch" {
+  expect plot_of("split > a: delay 9 ms > gain -40 dB > b: join", aspect: :group_delay).up.top > 9.0
+}

@@ -1,7 +1,7 @@
 // Reads a whole sketch, or says all that's wrong with it.
 import ../signal/chain { Block, Id, Stage, upstream }
 import ../signal/routes { count_routes, most_routes }
-import ../signal/timing { Length, Rate }
+import ../signal/timing { Length, Rate, highest_rate }
 import ./nesting { Misplaced, Nesting }
 import ./phrases { Phrase, Problem, Span, phrases, span_at }
 import ./statements { read_statement }
@@ -43,8 +43,12 @@ pub fn read_sketch(text: Str) -> Reading {
 // The rate governs the whole sketch, even the lines above it.
 fn rate_in(all: [Phrase]) -> Rate {
   for phrase in all {
-    // A phrase that can't be read is reported when its turn comes.
-    statement = read_statement(phrase, usual_rate) catch _ { continue }
+    // Mistakes are reported later. While the rate has one, no filter is blamed for it.
+    statement = read_statement(phrase, usual_rate) catch _ {
+      if phrase.text.lower_ascii().starts_with("rate") { return highest_rate }
+      continue
+    }
+
     if statement is :rate(given) { return given }
   }
 

@@ -41,6 +41,7 @@ test "every mistake is reported, in order" {
 }
 
 test "one mistake is blamed once" {
+  expect problems("rate 48\nlowpass 12k").size == 1
   expect problems("split\nsplit\na:\njoin\njoin")
     == ["2: Begin a branch first, with a name such as “aid:”."]
   expect problems("split\njoin") == ["2: A split needs a branch before its join, such as “aid:”."]

@@ -2,9 +2,10 @@
 // integers, so no rounding error can move a route across its budget.
 
 const nanoseconds_a_second = 1_000_000_000
+pub const highest_rate = 192_000
 
 // Samples a second. These are the rates that browsers can play.
-pub type Rate = Int where 8_000 <= it <= 192_000
+pub type Rate = Int where 8_000 <= it <= highest_rate
 
 // The length of one delay or budget. The most is ten seconds at the highest rate.
 pub type Samples = Int where 0 <= it <= 1_920_000
