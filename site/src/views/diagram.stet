@@ -34,7 +34,11 @@ pub view Diagram(sketch: Sketch, route: List<Id>?) {
     @layout.wires_to(pad.point)
   }
 
-  <section class="diagram" aria-label="Block diagram">
+  <section
+    class="diagram"
+    style.min-height="min({@layout.height * 3 / 4}px, 50vh)"
+    aria-label="Block diagram"
+  >
     <Zoomable label="Block diagram" fills={true}>
       <svg
         viewBox="0 0 {@layout.width} {@layout.height}"

@@ -25,6 +25,8 @@ svg { flex: 1 0 auto; width: 100%; height: 7.25rem; max-height: 12rem; }
   width: 100%;
   max-width: 16rem;
   min-height: 3lh;
+  max-height: 6lh;
+  overflow: auto;
   margin: 0;
   padding: 0;
 }
@@ -41,5 +43,5 @@ li {
 
 li::before { content: ""; width: 0.9rem; border-top: 2px solid var(--tint); }
 li.before::before { border-top-style: dashed; }
-li.main { font-weight: 600; }
+li.main { position: sticky; bottom: 0; background: var(--card); font-weight: 600; }
 .name { overflow: hidden; text-align: start; text-overflow: ellipsis; }

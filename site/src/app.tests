@@ -1,0 +1,41 @@
+import test_tabs { css, open_blank_tab, open_tab }
+import ./steps { heading, open_with }
+
+with test_tabs
+
+test "the page fits a phone, where a tap plots a block without raising the keyboard" {
+  tab = open_blank_tab()
+  tab.add_touch_screen()
+  tab.resize(360, 740)
+  tab.visit("/")
+  expect not tab.overflows_horizontally(css("html"))
+  tab.tap(css(".block.gain"))
+  expect heading(tab) == "Response after the gain in aid › high" and not tab.is_focused("Sketch")
+}
+
+test "the sketch and the cursor outlast a change of layout" {
+  tab = open_with("mute\ninvert")
+  tab.press("up")
+  tab.resize(600, 800)
+  expect tab.value("Sketch") == "mute\ninvert" and heading(tab) == "Response after the mute"
+}
+
+test "a sketch can be typed a key at a time" {
+  tab = open_tab("/")
+  tab.type("Sketch", "split > a: delay 1ms > b: join")
+  expect tab.texts(css(".legend li")) == ["a 0 dB +180°", "b 0 dB 0°", "sum silent silent"]
+}
+
+test "with sixteen bands, the plot and their sum are still in the window" {
+  tab = open_with("split\n{List.filled_by(16, i => "band {i}: invert\n").join("")}join")
+  expect tab.texts(css(".legend .main")) == ["sum +24.1 dB +180°"]
+  for part in [".graph", ".legend .main"] {
+    box = tab.bounding_box(css(part))
+    expect box.y + box.height <= 800.0
+  }
+}
+
+test "random use breaks nothing" {
+  set_time_limit(120s)
+  open_tab("/").run_random_steps(80)
+}
