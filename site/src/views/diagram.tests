@@ -43,3 +43,23 @@ test "a refused filter is never drawn" {
   write(tab, "lowpass 8.1 kHz")
   expect tab.texts(css(".stale .block")) == ["lowpass 8 kHz"]
 }
+
+test "moving the cursor wins over a pointer that's resting on a block" {
+  tab = open_with(two_ways)
+  tab.hover(css(".block.filter"))
+  tab.press("up")
+  expect heading(tab) == "Response after the join"
+}
+
+test "a branch has the same color in the diagram and the plot" {
+  tab = open_with("split > aid: leak: join")
+  expect tab.texts(css(".tag.tint-2")) == ["leak"]
+    and tab.texts(css(".legend .tint-2 .name")) == ["leak"]
+}
+
+test "a wire spans the gap between two parts" {
+  tab = open_with("# empty")
+  (ends, wire) = (tab.bounding_boxes(css(".node")), tab.bounding_box(css(".lit")))
+  expect wire.x.is_near(ends[0].x + ends[0].width, 3.0)
+    and (wire.x + wire.width).is_near(ends[1].x, 3.0)
+}

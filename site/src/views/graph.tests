@@ -78,3 +78,12 @@ test "a comb that's too fine to draw says so" {
   tab = open_with("split > a: delay 1000 ms > b: join")
   expect tab.texts(css(".remark")) == ["Above 383 Hz, the ripple is too fine to draw."]
 }
+
+test "the levels are labeled where they fall" {
+  tab = open_with("invert")
+  expect tab.texts(css(".level-tick span")).map(label => number_in(label))
+    == [10.0, 0.0, -10.0, -20.0, -30.0, -40.0]
+  (graph, zero) =
+    (tab.bounding_box(css(".graph")), tab.bounding_box(css(".level-tick", text: "0 dB")))
+  expect zero.y.is_near(graph.y + graph.height / 5.0, 1.0)
+}

@@ -50,3 +50,13 @@ test "the pitch stays on the axis, even when the rate falls" {
   write(tab, "rate 8k")
   expect tab.value("Pitch in hertz") == "4000"
 }
+
+test "a notch and the chosen pitch are marked where they fall" {
+  tab = open_with("rate 10k > {comb}")
+  tab.click("500 Hz")
+  graph = tab.bounding_box(css(".graph"))
+  for marker in [".notch", ".picked"] {
+    box = tab.bounding_boxes(css(marker))[0]
+    expect (box.x + box.width / 2.0).is_near(graph.x + graph.width / 2.0, 1.5)
+  }
+}
