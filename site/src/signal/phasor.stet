@@ -47,6 +47,7 @@ pub fn mix(tones: [Phasor]) -> Phasor {
 
   var sum = silence, parts = 0.0
   for i, tone in tones {
+    // The claim is about two tones, so the proof follows the sum that far.
     invariant if i == 0 { identical(sum, silence) }
     invariant if i == 1 { identical(sum, silence.plus(tones[0])) }
     invariant if i == 2 { identical(sum, silence.plus(tones[0]).plus(tones[1])) }

@@ -18,7 +18,7 @@ pub view Guide(on.close) {
         <button class="end" on.click={on.close()}>"Close"</button>
       </div>
       <p>
-        "Sound goes through the blocks in the order that they're written. Put each on its own line, or join them with “>”. A comment after a block is its caption, and indents are only for the eye."
+        "Sound goes through the blocks in the order that they're written. Put each on its own line, or put “>” between them. A comment after a block is its caption, and indents are only for the eye."
       </p>
       <code_view.Code text={sample} language="yaml" title="An aid and a leak" line_numbers={false}/>
       <dl>

@@ -24,6 +24,14 @@ test "the sound follows the cursor until it's stopped" with test_tabs, Speaker =
   expect Speaker.hush.calls.size == hushes + 1 and Speaker.repeat.calls.size == 2
 }
 
+test "a sketch with enormous gain is turned down" with test_tabs, Speaker = FakeSpeaker {} {
+  tab = open_with("rate 8k > gain 120 dB")
+  tab.click("Listen")
+  wait(1s)
+  peak = Speaker.repeat.calls[0].args.samples.map(sample => sample.abs()).max() else 0.0
+  expect peak.is_near(0.25, 1e-9)
+}
+
 test "a browser with no sound says so" with test_tabs, Speaker = FakeSpeaker {} {
   tab = open_with("invert")
   Speaker.repeat.answer_next(:no_sound)
