@@ -40,6 +40,20 @@ test "every late route is named, even one on a later page of the table" {
   expect verdict(tab) == "There's no budget yet. Add a line such as “budget 6 ms”."
 }
 
+test "with as many routes as a sketch may have, every late one is named" {
+  // A route's delay is its number, and its name spells that number in binary.
+  weights = [512, 256, 128, 64, 32, 16, 8, 4, 2, 1]
+  splits: List<Text> = weights.map(weight => "split > a: b: delay {weight} samples > join\n")
+  names = List.filled_by(1024, number => {
+    weights.map(weight => if number / weight % 2 == 0 { "a" } else { "b" }).join(" › ")
+  })
+
+  allowed = each(0, 1000)
+  tab = open_with("{splits.join("")}budget {allowed} samples")
+  expect verdict(tab)
+    == "Over the budget of {allowed.with_commas()} samples: {names[allowed + 1..].join(", ")}"
+}
+
 test "pointing at a route lights it in the diagram" {
   tab = open_with("split > aid: mute > leak: join")
   tab.hover(css(".routes tbody tr:last-child"))
