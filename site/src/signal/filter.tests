@@ -1,3 +1,6 @@
+import ../notation/reading { sketch_of }
+import ./textbook { Complex, cookbook, from_poles }
+
 const rate = 16_000
 
 fn response(tuning: Tuning, hertz: F64) -> Phasor { Filter(tuning, rate).response(hertz) }
@@ -56,4 +59,49 @@ test "peaks and shelves reach their height, and leave the far side alone" {
   high = Tuning { ..peak, shape: :highshelf }
   expect has_level(high, 1.0, 0.0) and has_level(high, 8000.0, height)
   expect has_level(low, 1000.0, height / 2.0) and has_level(high, 1000.0, height / 2.0)
+}
+
+// These go from the typed words to the curve, in level and in phase. `expected` is given the
+// filter's frequency and the tone's, in cycles a sample.
+fn expect_curve(shape: Shape, settings: Str, expected: fn(F64, F64) -> Complex) {
+  for (per_second, hertz) in [(16_000.0, 1000.0), (44_100.0, 250.0), (11_025.0, 5400.0)] {
+    text: Text = "rate {per_second} > {shape.name} {hertz} Hz {settings}"
+    [:block(block)] = sketch_of(text).stages else panic("that isn't one block")
+    :filter(tuned) = block.effect else panic("that isn't a filter")
+    for tone in [50.0, 0.5 * hertz, 0.9 * hertz, hertz, 1.01 * hertz, 0.45 * per_second] {
+      wanted = expected(hertz / per_second, tone / per_second)
+      expect wanted.distance_to(tuned.response(tone)) <= 1e-7 * wanted.length() + 1e-10
+    }
+  }
+}
+
+test "a filter with a q follows the cookbook" {
+  shape = each(Shape.lowpass, Shape.highpass, Shape.bandpass, Shape.notch, Shape.allpass)
+  q = each(0.1, 0.5, 2.0, 100.0)
+  expect_curve(shape, "q {q}", (tuned, tone) => cookbook(shape, tuned, q, 0.0, tone))
+  expect_curve(shape, "", (tuned, tone) => cookbook(shape, tuned, 0.5.sqrt(), 0.0, tone))
+}
+
+test "so does a peak or a shelf, at any height" {
+  shape = each(Shape.peak, Shape.lowshelf, Shape.highshelf)
+  (q, height) = (each(0.1, 0.5, 2.0, 100.0), each(-120.0, -9.0, 0.0, 12.5, 120.0))
+  expect_curve(shape, "{height} dB q {q}", (tuned, tone) => cookbook(shape, tuned, q, height, tone))
+  expect_curve(
+    shape,
+    "{height} dB",
+    (tuned, tone) => cookbook(shape, tuned, 0.5.sqrt(), height, tone),
+  )
+}
+
+test "a filter with an order has Butterworth's poles" {
+  (shape, order) = (each(Shape.lowpass, Shape.highpass, Shape.allpass), each(1..=8))
+  expect_curve(shape, "order {order}", (tuned, tone) => from_poles(shape, tuned, order, tone))
+}
+
+test "each Linkwitz-Riley filter is the square of a Butterworth filter of half its order" {
+  (shape, order) = (each(Shape.lowpass, Shape.highpass), each(2, 4, 6, 8))
+  expect_curve(shape, "lr{order}", (tuned, tone) => {
+    half = from_poles(shape, tuned, order / 2, tone)
+    half.times(half)
+  })
 }
