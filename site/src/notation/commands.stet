@@ -53,6 +53,16 @@ pub fn Command.rate(self) -> Rate {
 }
 
 pub fn Command.length(self) -> Length {
+  // A time goes to the nearest nanosecond, since 4.1 ms as a float is a hair short of 4,100,000.
+  // The bound is a little over a half to allow for the claim's own rounding.
+  claim if succeeds {
+    @amounts.get(:size) is some(typed) and match result {
+      :time(time) =>
+        typed.measure == :milliseconds and (F64(time) - typed.number * 1e6).abs() <= 0.501
+      :samples(count) => typed.measure != :milliseconds and typed.number.to_int() == count
+    }
+  }
+
   amount = @needed(:size)
   if amount.number < 0.0 { fail amount.problem("A {@word.name} can't be negative.") }
   too_long = amount.problem("A {@word.name} is at most 10000 ms, or 1920000 samples.")

@@ -1,4 +1,5 @@
 import ../signal/filter { Tuning }
+import ../signal/timing { Nanoseconds }
 import ./phrases { phrases }
 import ./words { Word }
 
@@ -29,6 +30,25 @@ test "amounts reach their places" {
     == Tuning { shape: :peak, hertz: 3000.0, slope: :quality(2.0), decibels: 9.0 }
   expect tuning("lowpass 500 lr6")?.slope == :linkwitz_riley(3)
   expect tuning("highpass 500 order 5")?.slope == :butterworth(5)
+}
+
+fn expect_read_exactly(time: Nanoseconds) {
+  expect said("budget {time / 1_000_000}.{(time % 1_000_000).zero_pad(6)} ms")
+    == :budget(:time(time))
+}
+
+test "each microsecond up to 20 ms is read exactly, and so are the extremes" {
+  for microseconds in 0..=20_000 { expect_read_exactly(1000 * microseconds) }
+  for time in [1, 9_999_999_999, 10_000_000_000] { expect_read_exactly(time) }
+}
+
+test "any whole number of nanoseconds is read exactly" (time: Nanoseconds) {
+  expect_read_exactly(time)
+}
+
+test "a finer time goes to the nearest nanosecond" {
+  expect said("budget 1.0000004 ms") == :budget(:time(1_000_000))
+  expect said("budget 1.0000006 ms") == :budget(:time(1_000_001))
 }
 
 test "a filter may be tuned up to half the rate, and no further" {

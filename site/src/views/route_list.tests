@@ -29,6 +29,12 @@ test "each delay is rounded before they're added, and that can break the budget"
   expect verdict(tab) == "Every route is within the budget of 0.3 ms (6 samples)."
 }
 
+test "a time that no float holds exactly still gives its exact samples" {
+  tab = open_with("rate 20k > budget 4.1 ms > split > a: delay 4.1 ms > b: delay 1.025 ms > join")
+  expect rows(tab) == ["a 82 4.1 ms just fits", "b 21 1.05 ms 61 to spare"]
+  expect verdict(tab) == "Every route is within the budget of 4.1 ms (82 samples)."
+}
+
 test "every late route is named, even one on a later page of the table" {
   tab = open_with("budget 3 samples\n" + "split > a: b: delay 1 sample > join\n".repeat(5))
   late = ["abbbb", "babbb", "bbabb", "bbbab", "bbbba", "bbbbb"]
