@@ -16,6 +16,17 @@ test "tones that are only nearly opposite leave a little" {
   expect mix([unchanged, unchanged.scaled(-0.999999)]).decibels().is_near(-120.0, 1e-3)
 }
 
+test "a sum isn't silenced because its parts are too strong to square" {
+  strong = unchanged.scaled(2e154)
+  expect mix([strong, strong.scaled(-0.5)]) == unchanged.scaled(1e154)
+}
+
+test "what's left of two opposite tones is dropped only under a trillionth of either" {
+  tone = each(unchanged, at_angle(-pi / 2.0)).scaled(each(1e-200, 1.0, 1e200))
+  expect mix([tone, tone.opposite(), tone.scaled(1.1e-12)]) == tone.scaled(1.1e-12)
+  expect mix([tone, tone.opposite(), tone.scaled(0.9e-12)]) == silence
+}
+
 test "multiplying and dividing" {
   (a, b) = (Phasor { re: 1.0, im: 2.0 }, Phasor { re: 2.0, im: -2.0 })
   expect a.times(b) == Phasor { re: 6.0, im: 2.0 }
