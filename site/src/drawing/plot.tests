@@ -39,6 +39,12 @@ test "extreme sketches give plots with no NaN in them" (aspect: Aspect) {
 expect plot_of("split > a: invert > b: join").is_silent and not plot_of("lowpass 50 lr8").is_silent
 expect plot_of("gain 120 dB\n".repeat(70)).is_too_strong
 
+test "opposite branches with long delays are silent, and have no notches" {
+  plot =
+    plot_of("rate 48k > split > a: delay 300 ms > b: delay 100 ms > delay 200 ms > invert > join")
+  expect plot.is_silent and plot.notches.is_empty()
+}
+
 test "a plot that stops short doesn't call the whole path silent" {
   expect not plot_of("highpass 7k lr8 > split > a: delay 1000 ms > b: join").is_silent
 }

@@ -2,7 +2,7 @@
 import math { tau }
 import ./chain { Block, Branch, Effect, Stage }
 import ./phasor { Phasor, mix }
-import ./timing { Rate }
+import ./timing { Rate, Samples }
 
 pub data Tone { hertz: F64, rate: Rate }
 
@@ -33,10 +33,18 @@ fn apply(effect: Effect, tone: Tone, signal: Phasor) -> Phasor {
     :scale(factor) => signal.scaled(factor)
     :invert => signal.opposite()
     :mute => phasor.silence
-    :delay(samples, _) =>
-      signal.times(phasor.at_angle(-tau * tone.hertz * F64(samples) / F64(tone.rate)))
+    :delay(samples, _) => signal.times(phasor.at_angle(-tau * lag(tone, samples)))
     :filter(filter) => signal.times(filter.response(tone.hertz))
   }
+}
+
+// The part of a cycle by which a delay holds a tone back. Rounding a count of many cycles would
+// keep opposite branches from canceling. But an F32 times a number of samples is exact in an F64,
+// so the whole cycles come off that part of the pitch with no error.
+fn lag(tone: Tone, samples: Samples) -> F64 {
+  (coarse, count, rate) = (F64(F32(tone.hertz)), F64(samples), F64(tone.rate))
+  whole_cycles = (coarse * count / rate).floor()
+  (coarse * count - whole_cycles * rate + (tone.hertz - coarse) * count) / rate
 }
 
 // Each stage acts on what the stages before it gave, and every branch of a split gets the same.

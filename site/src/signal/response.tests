@@ -35,6 +35,21 @@ test "opposite branches cancel in any order, and no later gain brings them back"
   expect at([split([one, other]), block(:gain(120.0))], hertz) == phasor.silence
 }
 
+test "a long delay cancels the same delay in two pieces" {
+  (third, rate) = (each(1600, 64_001, 640_000), Rate(each(8000, 44_100, 192_000)))
+  whole = branch("whole", [delay(3 * third)])
+  pieces = branch("pieces", [delay(third), delay(2 * third), block(:invert)])
+  for step in 1..=97 {
+    tone = Tone { hertz: F64(rate) * F64(step) / 194.0, rate }
+    expect response([split([whole, pieces])], tone) == phasor.silence
+  }
+}
+
+test "the longest delay still has the right phase" {
+  // In 120 seconds, the extra 1/480 Hz makes a quarter of a cycle.
+  expect at([delay(1_920_000)], 7000.0 + 1.0 / 480.0).angle().is_near(-pi / 2.0, 1e-9)
+}
+
 test "what comes before a split reaches each branch once" {
   inner = split([branch("a", []), branch("b", [block(:scale(2.0))])])
   stages = [block(:scale(5.0)), split([branch("inner", [inner]), branch("c", [])])]
