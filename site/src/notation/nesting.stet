@@ -1,5 +1,6 @@
 // Puts a flat run of statements together as a chain, by matching each split with its join.
-import ../signal/chain { Branch, Id, Stage }
+import ../signal/chain { Branch, Id, Stage, runs_at }
+import ../signal/timing { Rate }
 
 pub const deepest_nesting = 12
 
@@ -15,6 +16,12 @@ pub table Misplaced | message: Str {
 type OpenSplit { id: Id, branches: List<Branch> = [] }
 
 pub type Nesting { pub readonly stages: List<Stage> = [], open: List<OpenSplit> = [] }
+
+pub spec fn Nesting.runs_at(self, rate: Rate) -> Bool {
+  runs_at(@stages, rate) and every split in @open {
+    every branch in split.branches { runs_at(branch.chain, rate) }
+  }
+}
 
 pub fn Nesting.new() -> Nesting { Nesting {} }
 

@@ -1,5 +1,5 @@
 // Reads a whole sketch, or says all that's wrong with it.
-import ../signal/chain { Block, Id, Stage, upstream }
+import ../signal/chain { Block, Id, Stage, runs_at, upstream }
 import ../signal/routes { count_routes, most_routes }
 import ../signal/timing { Length, Rate, highest_rate }
 import ./nesting { Misplaced, Nesting }
@@ -12,12 +12,14 @@ const usual_rate = 16_000
 pub const most_phrases = 400
 
 // `spans` says where each id was written.
-pub data Sketch {
-  rate: Rate = usual_rate,
-  budget: Length? = none,
-  stages: List<Stage> = [],
-  spans: List<Span> = [],
+pub type Sketch {
+  pub readonly rate: Rate,
+  pub readonly budget: Length?,
+  pub readonly stages: List<Stage>,
+  pub readonly spans: List<Span>,
 }
+  // No filter is beyond half the sketch's own rate, and each delay is counted in its samples.
+  claim runs_at(@stages, @rate)
 
 pub type Reading = accepted(Sketch) | refused(List<Problem>)
 
@@ -63,6 +65,7 @@ type Reader {
   spans: List<Span> = [],
   problems: List<Problem> = [],
 }
+  claim @nesting.runs_at(@rate)
 
 fn Reader.add(edit self, phrase: Phrase) {
   match read_statement(phrase, @rate) {

@@ -1,4 +1,5 @@
 import ../examples { Example }
+import ../signal/filter { Shape }
 import ../signal/routes { find_routes }
 import ./reading { sketch_of }
 
@@ -25,6 +26,25 @@ test "the rate governs the lines above it" {
   expect routes_in("lowpass 20k > delay 1 ms\nrate 48k") == ["direct 48"]
   expect problems("split > a: lowpass 5k > join\nrate 8k")
     == ["1: Refused: 5 kHz is beyond 4 kHz, which is half the sample rate."]
+}
+
+test "any filter may reach half the typed rate and no further, wherever that's typed" {
+  (shape, rate) = (each(Shape.all), each(8000, 11_025, 48_000, 192_000))
+  for (excess, refusals) in [(0.0, 0), (0.001, 1)] {
+    for place in 0..=5 {
+      var lines: List<Text> = ["split > rate:", "split > a: b:", "", "join", "join"]
+      height = if shape is :peak | :lowshelf | :highshelf { "3 dB" } else { "" }
+      lines[2] = "{shape.name} {F64(rate) / 2.0 + excess} Hz {height}"
+      lines.insert(place, "RATE {rate}")
+      found = problems(lines.join("\n"))
+      expect found.size == refusals and found.all(it => it.ends_with("half the sample rate."))
+    }
+  }
+}
+
+test "with no rate typed, a filter may reach 8 kHz" {
+  expect sketch_of("lowpass 8 kHz # rate 48k").rate == 16_000
+  expect problems("lowpass 8001 # rate 48k").size == 1
 }
 
 test "every mistake is reported, in order" {

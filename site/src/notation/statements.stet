@@ -1,5 +1,5 @@
 // What one phrase says, apart from the phrases round it.
-import ../signal/chain { Effect }
+import ../signal/chain { Effect, suits }
 import ../signal/timing { Length, Rate }
 import ./commands { read_command }
 import ./phrases { Phrase }
@@ -9,6 +9,7 @@ pub type Statement = rate(Rate) | budget(Length) | split | branch(Text) | join |
 pub fn read_statement(phrase: Phrase, rate: Rate) -> Statement {
   // However a filter is written, it isn't let through if it's tuned beyond half this rate.
   claim if succeeds and result is :block(:filter(tuned)) { tuned.tuning.hertz <= F64(rate) / 2.0 }
+  claim if succeeds and result is :block(effect) { suits(effect, rate) }
 
   if phrase.is_name {
     if phrase.text.is_empty() {

@@ -1,6 +1,6 @@
 // An audio path is a chain of stages, each of which is a block or a split into parallel chains.
 import ./filter { Decibels, Filter }
-import ./timing { Length, Samples }
+import ./timing { Length, Rate, Samples }
 
 // Every block, split, branch and join has an id of its own. It also names the point in the path
 // that comes just after that part.
@@ -26,6 +26,26 @@ pub fn Block.delay(self) -> Samples {
   match @effect {
     :delay(samples, _) => samples
     :gain(_) | :scale(_) | :invert | :mute | :filter(_) => 0
+  }
+}
+
+// Whether every block, however deep in the splits, was made for this rate.
+pub spec fn runs_at(chain: [Stage], rate: Rate) -> Bool {
+  every stage in chain { stage_runs_at(stage, rate) }
+}
+
+pub spec fn stage_runs_at(stage: Stage, rate: Rate) -> Bool {
+  match stage {
+    :block(block) => suits(block.effect, rate)
+    :split(_, branches, _) => every branch in branches { runs_at(branch.chain, rate) }
+  }
+}
+
+pub spec fn suits(effect: Effect, rate: Rate) -> Bool {
+  match effect {
+    :filter(tuned) => tuned.rate == rate and tuned.tuning.hertz <= F64(rate) / 2.0
+    :delay(samples, typed) => samples == typed.as_delay(rate)
+    :gain(_) | :scale(_) | :invert | :mute => true
   }
 }
 
