@@ -24,13 +24,21 @@ pub type Sketch {
 pub type Reading = accepted(Sketch) | refused(List<Problem>)
 
 pub fn read_sketch(text: Str) -> Reading {
+  claim if result is :accepted(sketch) {
+    every phrase in phrases(text) { agrees(phrase, sketch.rate, sketch.budget) }
+  }
+
   all = phrases(text)
   if all.get(most_phrases) is some(extra) {
     return :refused([extra.problem("A sketch has at most {most_phrases} parts.")])
   }
 
   var reader = Reader { rate: rate_in(all) }
-  for phrase in all {
+  for i, phrase in all {
+    invariant if reader.problems.is_empty() {
+      every earlier in all[..i] { agrees(earlier, reader.rate, reader.budget) }
+    }
+
     reader.add(phrase) catch failure {
       reader.problems.push(match failure {
         Problem(problem) => problem
@@ -40,6 +48,12 @@ pub fn read_sketch(text: Str) -> Reading {
   }
 
   reader.finish()
+}
+
+// Whether a phrase reads with no mistake at this rate, and gives no other budget.
+pub spec fn agrees(phrase: Phrase, rate: Rate, budget: Length?) -> Bool {
+  read_statement(phrase, rate) returns statement
+    and if statement is :budget(typed) { budget == typed }
 }
 
 // The rate governs the whole sketch, even the lines above it.
