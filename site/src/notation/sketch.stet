@@ -1,5 +1,6 @@
 // Reads a whole sketch, or says all that's wrong with it.
-import ../signal/chain { Block, Id, Stage, runs_at, upstream }
+import ../signal/chain { Block, Id, Stage, runs_at }
+import ../signal/points { sounds_like, upstream }
 import ../signal/routes { count_routes, most_routes }
 import ../signal/timing { Length, Rate, highest_rate }
 import ./nesting { Misplaced, Nesting }
@@ -135,6 +136,8 @@ pub fn Sketch.output(self) -> Point {
 }
 
 pub fn Sketch.path_to(self, point: Point) -> List<Stage> {
+  claim if point is :after(id) { sounds_like(result, @stages, id) } else { result.is_empty() }
+
   :after(id) = point else return []
   upstream(@stages, id) else panic("the point is from another sketch")
 }

@@ -56,19 +56,3 @@ pub fn Stage.exit(self) -> Id {
     :split(_, _, join) => join
   }
 }
-
-// All that lies between the input and a point, as a chain of its own. A point inside a branch
-// doesn't hear the branches beside it. It's none if the chain has no such point.
-pub fn upstream(chain: [Stage], point: Id) -> List<Stage>? {
-  for i, stage in chain {
-    if stage.exit() == point { return chain[..=i] }
-    :split(id, branches, _) = stage else continue
-    if id == point { return chain[..i] }
-    for branch in branches {
-      if branch.id == point { return chain[..i] }
-      if upstream(branch.chain, point) is some(inside) { return chain[..i] + inside }
-    }
-  }
-
-  none
-}
