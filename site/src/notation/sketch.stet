@@ -1,6 +1,6 @@
 // Reads a whole sketch, or says all that's wrong with it.
 import ../signal/chain { Block, Id, Stage, runs_at }
-import ../signal/points { sounds_like, upstream }
+import ../signal/points { parts_with, sounds_like, upstream }
 import ../signal/routes { count_routes, most_routes }
 import ../signal/timing { Length, Rate, highest_rate }
 import ./nesting { Misplaced, Nesting }
@@ -21,6 +21,8 @@ pub type Sketch {
 }
   // No filter is beyond half the sketch's own rate, and each delay is counted in its samples.
   claim runs_at(@stages, @rate)
+  // Each span stands for exactly one part, so the cursor's point is never missing or ambiguous.
+  claim every id: Id { parts_with(@stages, id) == Int(0 <= id < @spans.size) }
 
 pub type Reading = accepted(Sketch) | refused(List<Problem>)
 
@@ -36,6 +38,7 @@ pub fn read_sketch(text: Str) -> Reading {
 
   var reader = Reader { rate: rate_in(all) }
   for i, phrase in all {
+    invariant reader.has_kept_every_part()
     invariant if reader.problems.is_empty() {
       every earlier in all[..i] { agrees(earlier, reader.rate, reader.budget) }
     }
@@ -82,7 +85,14 @@ type Reader {
 }
   claim @nesting.runs_at(@rate)
 
+// A part can be left out only if there's a problem to report.
+spec fn Reader.has_kept_every_part(self) -> Bool {
+  not @problems.is_empty() or every id: Id { @nesting.parts_with(id) == Int(0 <= id < @spans.size) }
+}
+
 fn Reader.add(edit self, phrase: Phrase) {
+  claim if succeeds and (old self).has_kept_every_part() { @has_kept_every_part() }
+
   match read_statement(phrase, @rate) {
     :rate(_) if @has_rate => fail phrase.problem("A sketch has just one rate.")
     :rate(_) => @has_rate = true
@@ -102,6 +112,8 @@ fn Reader.new_id(edit self, phrase: Phrase) -> Id {
 }
 
 fn Reader.finish(edit self) -> Reading {
+  proved require @has_kept_every_part()
+
   for id in @nesting.unjoined() {
     @problems.push(Problem { span: @spans[id], message: "This split needs a “join”." })
   }

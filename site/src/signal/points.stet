@@ -1,5 +1,5 @@
 // What one point in a chain hears.
-import ./chain { Id, Stage }
+import ./chain { Branch, Id, Stage }
 import ./phasor { Phasor }
 import ./response { Tone, heard_after }
 
@@ -34,18 +34,23 @@ pub fn upstream(stages: [Stage], point: Id) -> List<Stage>? {
 pub spec fn parts_with(stages: [Stage], point: Id) -> Int {
   claim result >= 0
 
-  stages.sum(stage => parts_in(stage, point))
+  stages.sum(stage => parts_in_stage(stage, point))
 }
 
-pub spec fn parts_in(stage: Stage, point: Id) -> Int {
+pub spec fn parts_in_stage(stage: Stage, point: Id) -> Int {
   claim result >= 0
 
   match stage {
     :block(block) => Int(block.id == point)
-    :split(id, branches, join) => Int(id == point)
-      + Int(join == point)
-      + branches.sum(branch => Int(branch.id == point) + parts_with(branch.chain, point))
+    :split(id, branches, join) =>
+      Int(id == point) + Int(join == point) + parts_in_branches(branches, point)
   }
+}
+
+pub spec fn parts_in_branches(branches: [Branch], point: Id) -> Int {
+  claim result >= 0
+
+  branches.sum(branch => Int(branch.id == point) + parts_with(branch.chain, point))
 }
 
 // Whether `path` does to every tone just what the whole chain has done to it by that point.
