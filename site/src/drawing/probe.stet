@@ -4,7 +4,8 @@ import ../figures
 import ../notation/sketch { Point, Sketch }
 import ../signal/chain { Stage }
 import ../signal/phasor { Phasor }
-import ../signal/response { Tone, response, through }
+import ../signal/points { heard_in_turn, sounds_like }
+import ../signal/response { Tone, heard_after, response, through }
 import ../signal/sweep { silent_level }
 import ../signal/timing { Rate }
 import ./labels
@@ -29,6 +30,15 @@ pub data Trace {
 
 // At a join these are its branches, and at a block, what goes into it. The main trace is last.
 pub fn traces_at(sketch: Sketch, point: Point) -> List<Trace> {
+  claim result.last() is some(shown) and shown.role == :main and match point {
+    :after(id) => sounds_like(shown.lead + shown.stages, sketch.stages, id)
+    :input => shown.lead.is_empty() and shown.stages.is_empty()
+  }
+
+  claim every trace in result {
+    trace.rate == sketch.rate and identical(trace.lead, result[0].lead)
+  }
+
   var lead = sketch.path_to(point)
   last = lead.pop() else return [Trace { name: "here", role: :main, rate: sketch.rate }]
   main = Trace { name: "here", role: :main, lead, stages: [last], rate: sketch.rate }
@@ -55,6 +65,19 @@ pub fn Trace.feed(self, hertz: F64) -> Feed {
 }
 
 pub fn Trace.at(self, feed: Feed) -> Phasor { through(@stages, feed.tone, feed.signal) }
+
+// Working the lead out once, for several traces, doesn't change what any of them hears.
+pub proof fn feeds_can_be_shared(trace: Trace, other: Trace, hertz: F64) {
+  require identical(trace.lead, other.lead), trace.rate == other.rate
+
+  spec tone = Tone { hertz, rate: trace.rate }
+  claim identical(
+    trace.at(other.feed(hertz)),
+    heard_after(trace.lead + trace.stages, tone, phasor.unchanged),
+  )
+
+  heard_in_turn(trace.lead, trace.stages, tone, phasor.unchanged)
+}
 
 // Many large gains in a row can be too much for a float.
 pub type Value = silent | too_strong | of(F64)

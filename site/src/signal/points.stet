@@ -77,7 +77,7 @@ pub spec fn carries(stages: [Stage], point: Id, tone: Tone, input: Phasor, signa
   }
 }
 
-proof fn heard_in_turn(first: [Stage], second: [Stage], tone: Tone, input: Phasor) {
+pub proof fn heard_in_turn(first: [Stage], second: [Stage], tone: Tone, input: Phasor) {
   claim identical(
     heard_after(first + second, tone, input),
     heard_after(second, tone, heard_after(first, tone, input)),
