@@ -1,0 +1,159 @@
+// Writes sketches at random, and compares the program with a plain model of the brief. The program
+// follows one tone through a tree. The model has no tree: it keeps a list of the routes so far as
+// it writes, and what a point hears is their sum.
+import math { tau }
+import random { Rng }
+import ./drawing/probe { traces_at }
+import ./notation/reading { sketch_of }
+import ./signal/filter { Shape }
+import ./signal/routes { count_routes, find_routes }
+import ./signal/sweep { delay_range }
+import ./signal/textbook { Complex, cookbook, from_poles, turn }
+
+type Way { names: List<Text> = [], samples: Int = 0, gain: Complex = Complex { re: 1.0 } }
+
+fn Way.summary(self) -> Text {
+  "{if @names.is_empty() { "direct" } else { @names.join(" › ") }} {@samples}"
+}
+
+// The routes that reach the end of a phrase. A join also has those of each of its branches.
+type Stop { cursor: Size, ways: List<Way>, branches: List<List<Way>> }
+
+type Draft { rng: Rng, rate: Int, hertz: F64, text: Text = "", stops: List<Stop> = [] }
+
+// Returns the routes that reach the output too.
+fn drafted(seed: u32) -> (Draft, List<Way>) {
+  var rng = random.new(seed)
+  rate = [8000, 11_025, 20_000, 44_100, 192_000][rng.below(5)]
+  hertz = F64(rate) * (0.01 + 0.48 * rng.float())
+  var draft = Draft { rng, rate, hertz }
+  first = draft.chain([Way {}], 3)
+  draft.text.add("rate {rate}\n")
+  ways = draft.chain(first, 3)
+  (draft, ways)
+}
+
+fn Draft.write(edit self, phrase: Str, ways: [Way], branches: [List<Way>] = []) {
+  @text.add(phrase)
+  @stops.push(Stop { cursor: @text.size, ways, branches })
+  @text.add(["\n", "\n\t ", " > ", "->", " # é: mute > join\n"][@rng.below(5)])
+}
+
+fn Draft.chain(edit self, take entering: List<Way>, depth: Int) -> List<Way> {
+  var ways = entering
+  for _ in 0..@rng.below(4) {
+    has_room = depth > 0 and ways.size <= 8 and @stops.size < 40
+    ways = if has_room and @rng.chance(0.4) { @split(ways, depth - 1) } else { @block(ways) }
+  }
+
+  ways
+}
+
+fn Draft.split(edit self, entering: [Way], depth: Int) -> List<Way> {
+  @write("split", entering)
+  var branches = List<List<Way>>()
+  for name in ["aid", "Low band", "耳", "join"][..=@rng.below(4)] {
+    inside = entering.map(way => Way { ..way, names: way.names + [name] })
+    @write("{name}:", inside)
+    branches.push(@chain(inside, depth))
+  }
+
+  joined = branches.flat_map(ways => ways)
+  @write("join", joined, branches: branches)
+  joined
+}
+
+fn Draft.block(edit self, entering: [Way]) -> List<Way> {
+  (phrase, gain, samples) = @choose_block()
+  delayed = gain.times(turn(-tau * @hertz * F64(samples) / F64(@rate)))
+  ways = entering.map(way => Way {
+    ..way,
+    samples: way.samples + samples,
+    gain: way.gain.times(delayed),
+  })
+
+  @write(phrase, ways)
+  ways
+}
+
+// A block's phrase, its gain and its delay.
+fn Draft.choose_block(edit self) -> (Text, Complex, Int) {
+  one = Complex { re: 1.0 }
+  (amount, count) = (F64(@rng.below(49) - 24) / 4.0, @rng.below(400))
+  pitch = @rate / 50 + @rng.below(@rate * 45 / 100)
+  (tuned, tone) = (F64(pitch) / F64(@rate), @hertz / F64(@rate))
+  match @rng.below(16) {
+    0 => ("mute", one * 0.0, 0)
+    1..=2 => ("invert", -one, 0)
+    3..=4 => ("gain {amount}x", one * amount, 0)
+    5..=6 => ("gain {amount} dB", one * 10.0.pow(amount / 20.0), 0)
+    7..=8 => ("delay {count} samples", one, count)
+    9..=11 => ("delay {F64(count) / 40.0} ms", one, (count * @rate + 20_000) / 40_000)
+    12 => (
+      "highpass {pitch} order {count % 8 + 1}",
+      from_poles(:highpass, tuned, count % 8 + 1, tone),
+      0,
+    )
+    else => {
+      (shape, q) = (Shape.all[@rng.below(Shape.all.size)], F64(count + 10) / 100.0)
+      height: Text = if shape is :peak | :lowshelf | :highshelf { " {amount} dB" } else { "" }
+      (
+        "{shape.name} {F64(pitch) / 1000.0} kHz q {q}{height}",
+        cookbook(shape, tuned, q, amount, tone),
+        0,
+      )
+    }
+  }
+}
+
+fn sum_of(ways: [Way]) -> Complex {
+  var sum = Complex { re: 0.0 }
+  for way in ways { sum += way.gain }
+  sum
+}
+
+test "wherever the cursor is, it hears the sum of the routes that reach it" (seed: u32) {
+  (draft, _) = drafted(seed)
+  sketch = sketch_of(draft.text)
+  for stop in draft.stops {
+    traces = traces_at(sketch, sketch.point_at(draft.text, stop.cursor))
+    feed = traces[0].feed(draft.hertz)
+    shown = if stop.branches.is_empty() { traces[traces.size - 1..] } else { traces[..] }
+    heard = shown.map(trace => trace.at(feed))
+    expect heard.size == stop.branches.size + 1
+    for i, ways in stop.branches + [stop.ways] {
+      expect sum_of(ways).distance_to(heard[i]) <= 1e-8 * ways.sum(way => way.gain.length())
+    }
+  }
+
+  expect sketch.point_at(draft.text, draft.text.size) == sketch.output()
+}
+
+test "the routes, their delays and the late ones are the model's" (
+  seed: u32,
+  pick: u8,
+  is_tight: Bool,
+) {
+  (draft, ways) = drafted(seed)
+  delays = ways.map(way => way.samples)
+  budget = max(delays[Int(pick) % ways.size] - Int(is_tight), 0)
+  sketch = sketch_of("{draft.text}budget {budget} samples")
+  routes = find_routes(sketch.stages, sketch.rate, sketch.budget)
+  for (found, wanted) in [
+    (routes.all, ways),
+    (routes.late, ways.filter(way => way.samples > budget)),
+  ] {
+    expect found.map(route => "{route.name()} {route.samples}").sorted()
+      == wanted.map(way => way.summary()).sorted()
+  }
+
+  expect count_routes(sketch.stages) == ways.size
+  (least, most) = delay_range(sketch.stages)
+  expect least == delays.min() and most == delays.max()
+}
+
+test "the drafts have wide joins, deep splits and many routes" {
+  drafts = List.filled_by(50, seed => drafted(u32(seed)))
+  expect drafts.count(((draft, _)) => draft.stops.any(stop => stop.branches.size == 4)) >= 10
+  expect drafts.count(((_, ways)) => ways.size > 8 and ways.any(way => way.names.size >= 3)) >= 10
+}
