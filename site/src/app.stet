@@ -15,6 +15,11 @@ import ./views/toolbar { Toolbar }
 
 with Speaker = WebAudio {}
 
+// Whatever plays a sound, and whatever the sketch's gain, it stays within a quarter of full scale.
+claim before Speaker.repeat(samples, _) {
+  every sample in samples { -0.25 <= sample <= 0.25 }
+}
+
 const config = site.Config { base: "./", render: :in_browser }
 
 const side_by_side = [
