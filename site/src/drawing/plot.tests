@@ -13,11 +13,24 @@ test "the level's axis holds both the signal and 0 dB" {
 
 test "a low filter gets room on the axis" {
   expect plot_of("highpass 20").across.lowest == 10.0
+  expect plot_of("split > a: b: split > c: d: highpass 20 > join > join").across.lowest == 10.0
   expect plot_of("highpass 200").across.lowest == 50.0
 }
 
 test "the phase of a millisecond's delay wraps eight times, with no line across the jump" {
   expect plot_of("delay 1 ms", aspect: :phase).curves[1].path.bytes.count(it => it == 'M') == 9
+}
+
+test "every wrap of a long delay's phase is drawn" {
+  // The pen goes down at 50 Hz, and again at each of 75, 125 and so on to 7975.
+  expect plot_of("delay 20 ms", aspect: :phase).curves[1].path.bytes.count(it => it == 'M') == 160
+}
+
+test "a point has only the notches that come before it, and shows the deepest" {
+  sketch = sketch_of("peak 500 -12 dB q 20 > peak 3k -30 dB q 20 > peak 6k -12 dB q 20")
+  plots = [Point.input, :after(0), :after(2)].map(point => plot_at(sketch, point, :level))
+  expect plots.map(plot => plot.notches.size) == [0, 1, 3]
+  expect plots.map(plot => plot.pitch_to_show(none)) == [1000.0, 500.0, 3000.0]
 }
 
 test "extreme sketches give plots with no NaN in them" (aspect: Aspect) {

@@ -19,3 +19,8 @@ expect readings("gain 120 dB\n".repeat(60), :level, 99.0)[1] == "here too strong
 
 // Far below its corner, a Butterworth lowpass of order 2 holds sound back by √2 / (2π × 100 Hz).
 expect readings("lowpass 100", :group_delay, 1.0)[1] == "here 2.25 ms"
+
+test "silence begins at −240 dB" {
+  expect readings("gain -120 dB > gain -119.9 dB > gain -0.2 dB", :level, 99.0)
+    == ["before −239.9 dB", "here silent"]
+}

@@ -26,6 +26,18 @@ test "the narrowest notch filter is found" {
   expect notches_in("notch 3333 Hz q 100").map(it => it.hertz.round()) == [3333.0]
 }
 
+test "a dip is a notch once it's 6 dB deep" {
+  expect notches_in("peak 1k -6.02 dB q 4").size == 1
+  expect notches_in("peak 1k -5.98 dB q 4").is_empty()
+}
+
+test "it has to be that deep on both sides" {
+  // The shelf lowers the dip by about 4 dB, and one of its sides by 8.
+  shelf = each("lowshelf 1k -8 dB", "highshelf 1k -8 dB")
+  expect notches_in("{shelf} > peak 1k -8 dB q 1").is_empty()
+  expect notches_in("{shelf} > peak 1k -11 dB q 1").size == 1
+}
+
 test "slopes, small ripples and silence have no notches" {
   expect notches_in(
     each(
