@@ -18,3 +18,7 @@ expect settings_of("delay 0.1 ms") == "2 samples, rounded to 0.125 ms"
 expect settings_of("peak 2700 -3 dB q 2") == "2.7 kHz, −3 dB, q 2"
 expect settings_of("lowpass 500 lr4") == "500 Hz, lr4"
 expect settings_of("gain 0.5x") == "× 0.5"
+expect settings_of("highpass 500 lr8") == "500 Hz, lr8"
+expect settings_of("allpass 500 order 3") == "500 Hz, order 3"
+expect settings_of("lowshelf 500 4 dB") == "500 Hz, +4 dB"
+expect settings_of("highshelf 2k -4 dB q 0.5") == "2 kHz, −4 dB, q 0.5"

@@ -81,3 +81,20 @@ test "amounts are kept in range" {
   expect complaint("lowpass 1k order 9") == "An order is a whole number from 1 to 8."
   expect complaint("lowpass 1k lr3") == "A Linkwitz-Riley filter is lr2, lr4, lr6 or lr8."
 }
+
+test "each range includes its ends, and nothing past them" {
+  (phrase, inside, outside) = each(
+    ("rate _", "8000 192000", "7999 192001 8000.5"),
+    ("gain _ dB", "-120 120", "-120.01 120.01"),
+    ("peak 1k _ dB", "-120 120", "-120.01 120.01"),
+    ("gain _x", "-1000000 1000000", "-1000001 1000001"),
+    ("delay _ ms", "0 10000", "-0.000001 10000.000001"),
+    ("budget _ samples", "0 1920000", "-1 1920001 0.5"),
+    ("lowpass _", "1 8000", "0.999 8000.001"),
+    ("lowpass 1k q _", "0.1 100", "0.099 100.01"),
+    ("lowpass 1k order _", "1 8", "0 9 2.5"),
+    ("lowpass 1k lr_", "2 8", "0 10 7 4.5"),
+  )
+  for number in inside.split(' ') { expect said(phrase.replace("_", number)) succeeds }
+  for number in outside.split(' ') { expect complaint(phrase.replace("_", number)) != "" }
+}

@@ -38,6 +38,11 @@ test "so do odd orders, and filters at exactly half the rate" {
   )
 }
 
+test "so does a join of many branches" {
+  bands: List<Text> = List.filled_by(16, i => "band {i}: delay {i} samples\n")
+  expect_heard_as_plotted("split\n{bands.join("")}join")
+}
+
 test "quiet sound is left alone, and loud sound is turned down without clipping" {
   quiet = noise(8000)
   expect turned_down(quiet) == quiet and quiet.any(sample => sample > 0.02)

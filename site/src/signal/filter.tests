@@ -21,6 +21,14 @@ test "at exactly half the rate, a lowpass passes everything and a highpass nothi
   expect response(Tuning { shape: :highpass, hertz: 8000.0 }, hertz) == phasor.silence
 }
 
+test "a filter just under half the rate still has its corner there" {
+  expect has_level(
+    Tuning { shape: each(Shape.lowpass, Shape.highpass), hertz: 7999.999 },
+    7999.999,
+    -3.01,
+  )
+}
+
 test "Butterworth filters follow the textbook's curve" (order: Order) {
   hertz = each(100.0, 1000.0, 3000.0)
   ratio = ((pi * hertz / 16_000.0).tan() / (pi / 16.0).tan()).powi(2 * order)
