@@ -48,6 +48,13 @@ test "a link asks before it replaces a saved sketch" {
   expect linked.value("Sketch") == "gain 3 dB"
 }
 
+test "the cursor finds its block in a linked sketch that has carriage returns" {
+  tab = open_tab("/#sketch={codec.base64_url("mute{"\r\n".repeat(9)}invert\r\ngain 1 dB")}")
+  tab.press_in("Sketch", "ctrl+end")
+  tab.press("up")
+  expect heading(tab) == "Response after the invert"
+}
+
 test "a damaged link changes nothing" {
   tab = open_tab("/#sketch=***")
   expect tab.is_visible("That link is damaged, so its sketch can't be opened.")

@@ -44,6 +44,17 @@ test "a refused filter is never drawn" {
   expect tab.texts(css(".stale .block")) == ["lowpass 8 kHz"]
 }
 
+test "during a mistake, the last sketch keeps its point, and its blocks don't move the cursor" {
+  tab = open_with("delay 1 ms\ngain 6 dB\nmute")
+  tab.click(css(".block", showing: "+6"))
+  tab.hover(css("h1"))
+  tab.press("z")
+  expect tab.count(css(".stale .block")) == 3 and heading(tab) == "Response after the gain"
+  tab.click(css(".block.delay"))
+  tab.press_in("Sketch", "backspace")
+  expect tab.value("Sketch") == "delay 1 ms\ngain 6 dB\nmute" and tab.count(css(".stale")) == 0
+}
+
 test "moving the cursor wins over a pointer that's resting on a block" {
   tab = open_with(two_ways)
   tab.hover(css(".block.filter"))

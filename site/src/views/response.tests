@@ -32,6 +32,26 @@ test "a typed pitch is read out, and a hand that lags points down" {
   expect readings(tab) == ["aid 0 dB 1 ms", "leak −6 dB 0 ms", "sum +1 dB 0.8 ms"]
 }
 
+test "the readings follow the cursor up through a nested split" {
+  lines = [
+    "gain 1 dB",
+    "split > a: gain 2 dB",
+    "b: gain 4 dB",
+    "split > x: gain 8 dB",
+    "y: gain 16 dB",
+    "join",
+    "join",
+  ]
+  tab = open_with(lines.join("\n"))
+  for expected in [
+    "sum +24.7", "sum +23.9", "here +21", "here +13", "here +5", "here +3", "here +1",
+  ] {
+    expect tab.texts(css(".legend .main")) == ["{expected} dB 0°"]
+    tab.press("up")
+    tab.press("end")
+  }
+}
+
 test "the pointer picks a pitch, and is drawn to a notch" {
   tab = open_with("rate 10k > {comb}")
   width = tab.bounding_box(css(".graph")).width

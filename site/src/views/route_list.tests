@@ -67,3 +67,9 @@ test "pointing at a route lights it in the diagram" {
   tab.hover(css("h1"))
   expect tab.count(css(".lit")) == 7
 }
+
+test "a route is lit through each split that it crosses" {
+  tab = open_with("split > a: b: split > c: d: mute > join > join")
+  tab.hover(css(".routes tbody tr:last-child"))
+  expect tab.count(css(".lit")) == 8
+}
