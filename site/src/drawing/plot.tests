@@ -65,3 +65,9 @@ test "a plot that stops short doesn't call the whole path silent" {
 test "the group delay's axis has room for a weak, slow branch" {
   expect plot_of("split > a: delay 9 ms > gain -40 dB > b: join", aspect: :group_delay).up.top > 9.0
 }
+
+test "a leak's first notch is listed, though the plot starts partway down its side" {
+  (delay, leak, first) = each((6, 0.5, 83.3), (8, 0.5, 62.5), (10, 1.0, 50.0))
+  found = plot_of("split > aid: delay {delay} ms > leak: gain {leak}x > join").notches
+  expect found[0].pitch() == first and found.size == 8 * delay
+}
