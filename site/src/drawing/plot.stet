@@ -28,7 +28,7 @@ pub fn plot_at(sketch: Sketch, point: Point, aspect: Aspect) -> Plot {
   across = pitch_axis(sketch)
   sweep = sweep_for(stages, sketch, aspect)
   traces = traces_at(sketch, point)
-  feeds = sweep.map(hertz => traces[0].feed(hertz))
+  feeds = feeds_of(traces[0], sweep, across)
   values = traces.map(trace => spots_of(trace, aspect, feeds))
   main = values[values.size - 1]
   output = if aspect == :level and point != sketch.output() { output_levels(sketch) } else { none }
@@ -42,11 +42,15 @@ pub fn plot_at(sketch: Sketch, point: Point, aspect: Aspect) -> Plot {
       path: path_of(values[i], aspect, across, up),
     }),
     backdrop: output.map(spots => path_of(spots, aspect, across, up)),
-    notches: notches(stages, sketch.rate, sweep),
+    notches: notches(stages, sketch.rate, sweep).filter(notch => notch.pitch() >= across.lowest),
     reach,
     is_silent: reach == across.highest and main.all(spot => spot.value is :silent),
     is_too_strong: main.any(spot => spot.value is :too_strong),
   }
+}
+
+fn feeds_of(trace: Trace, sweep: [F64], across: PitchAxis) -> List<Feed> {
+  sweep.filter(hertz => hertz >= across.lowest).map(hertz => trace.feed(hertz))
 }
 
 type Spot { hertz: F64, value: Value }
@@ -67,7 +71,7 @@ fn output_levels(sketch: Sketch) -> List<Spot>? {
   sweep = sweep_for(sketch.stages, sketch, :level)
   if sweep.last() != half_rate(sketch.rate) { return none }
   output = Trace { name: "output", role: :main, stages: sketch.stages, rate: sketch.rate }
-  spots = spots_of(output, :level, sweep.map(hertz => output.feed(hertz)))
+  spots = spots_of(output, :level, feeds_of(output, sweep, pitch_axis(sketch)))
   if spots.any(spot => spot.value is :too_strong) { none } else { spots }
 }
 

@@ -8,6 +8,9 @@ const fewest_pitches = 500.0
 const most_pitches = 4000
 const pitches_a_ripple = 12.0
 
+// This many steps down from the lowest pitch reach 0 Hz, or else cross ten ripples.
+const run_up = 120
+
 // A dip counts as a notch if the level is this many decibels higher on both sides of it.
 const notch_depth = 6.0
 
@@ -43,7 +46,8 @@ pub fn filter_pitches(stages: [Stage]) -> List<F64> {
 }
 
 // Rising pitches that are close enough to follow the ripple of a delay of `samples`. They stop
-// short of half the rate if that would take too many.
+// short of half the rate if that would take too many. They begin below `lowest`, since a notch just
+// above it has one of its sides there.
 pub fn pitches(stages: [Stage], rate: Rate, lowest: F64, samples: Int) -> List<F64> {
   highest = half_rate(rate)
   ratio = (highest / lowest).pow(1.0 / fewest_pitches)
@@ -58,6 +62,8 @@ pub fn pitches(stages: [Stage], rate: Rate, lowest: F64, samples: Int) -> List<F
     if lowest < tuned < hertz and not found.has(tuned) { found.push(tuned) }
   }
 
+  first_step = found[1] - lowest
+  found += List.filled_by(run_up, i => lowest - F64(i + 1) * first_step).filter(it => it > 0.0)
   found.sort()
   (found + dips(stages, rate, found)).sorted()
 }
