@@ -71,3 +71,9 @@ test "a leak's first notch is listed, though the plot starts partway down its si
   found = plot_of("split > aid: delay {delay} ms > leak: gain {leak}x > join").notches
   expect found[0].pitch() == first and found.size == 8 * delay
 }
+
+test "two notch filters that are 15 Hz apart are both listed" {
+  first = each(3000.0, 3010.0, 3020.0, 3030.0)
+  expect plot_of("notch {first} q 30 > notch {first + 15.0} q 30").notches.map(it => it.pitch())
+    == [first, first + 15.0]
+}
