@@ -61,3 +61,12 @@ test "a plot lists each notch that a leak makes, and no others" {
   var rng = random.new(u32(each(0..60)))
   expect_notches_as_scanned(aid_and_leak(edit rng, each("", "invert")))
 }
+
+test "so it does beside narrow filters that are tuned close together" {
+  var rng = random.new(u32(each(0..40)))
+  (shape, pitch) = (each("notch", "peak -20 dB", "allpass"), 500 + rng.below(2500))
+  pair: List<Text> =
+    [pitch, pitch + 5 + rng.below(20)].map(hertz => "{shape} {hertz} Hz q {8 + rng.below(93)}")
+  expect_notches_as_scanned("rate 8k > {pair.join(" > ")}")
+  expect_notches_as_scanned(aid_and_leak(edit rng, pair.join(" > ")))
+}
