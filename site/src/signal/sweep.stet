@@ -1,6 +1,7 @@
 // Chooses the pitches at which to plot a chain, and finds its notches. Evenly spaced pitches would
 // step over narrow notches, and would turn a fine comb into a false, slow wave.
 import ./chain { Stage }
+import ./filter { Tuning }
 import ./response { Tone, response }
 import ./timing { Rate, half_rate }
 
@@ -33,12 +34,12 @@ pub fn delay_range(stages: [Stage]) -> (Int, Int) {
   (least, most)
 }
 
-pub fn filter_pitches(stages: [Stage]) -> List<F64> {
-  var found = List<F64>()
+pub fn tunings(stages: [Stage]) -> List<Tuning> {
+  var found = List<Tuning>()
   for stage in stages {
     match stage {
-      :block(block) => if block.effect is :filter(tuned) { found.push(tuned.tuning.hertz) }
-      :split(_, branches, _) => for branch in branches { found += filter_pitches(branch.chain) }
+      :block(block) => if block.effect is :filter(tuned) { found.push(tuned.tuning) }
+      :split(_, branches, _) => for branch in branches { found += tunings(branch.chain) }
     }
   }
 
@@ -58,7 +59,7 @@ pub fn pitches(stages: [Stage], rate: Rate, lowest: F64, samples: Int) -> List<F
     found.push(hertz)
   }
 
-  for tuned in filter_pitches(stages) {
+  for tuned in tunings(stages).flat_map(tuning => pitches_about(tuning)) {
     if lowest < tuned < hertz and not found.has(tuned) { found.push(tuned) }
   }
 
@@ -66,6 +67,13 @@ pub fn pitches(stages: [Stage], rate: Rate, lowest: F64, samples: Int) -> List<F
   found += List.filled_by(run_up, i => lowest - F64(i + 1) * first_step).filter(it => it > 0.0)
   found.sort()
   (found + dips(stages, rate, found)).sorted()
+}
+
+// A narrow filter does most of its work within one of the sweep's usual steps, which is about 1%.
+fn pitches_about(tuning: Tuning) -> List<F64> {
+  is_narrow = tuning.shape == :notch or (tuning.slope is :quality(q) and q > 4.0)
+  if not is_narrow { return [tuning.hertz] }
+  List.filled_by(15, i => tuning.hertz * (1.0 + F64(i - 7) / 1000.0))
 }
 
 // The very bottom of each dip that these pitches straddle.
