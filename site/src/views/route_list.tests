@@ -35,6 +35,14 @@ test "a time that no float holds exactly still gives its exact samples" {
   expect verdict(tab) == "Every route is within the budget of 4.1 ms (82 samples)."
 }
 
+test "a budget from a calculator counts to its last digit" {
+  // At this rate, 128 samples take 2.666… ms, and 64 take 1.333… ms.
+  tab = open_with("rate 48k > budget 2.6666666 ms > delay 128 samples")
+  expect verdict(tab) == "Over the budget of 2.6666666 ms (127 samples): direct"
+  write(tab, "rate 48k > budget 1.3333334 ms > delay 64 samples")
+  expect verdict(tab) == "Every route is within the budget of 1.3333334 ms (64 samples)."
+}
+
 test "every late route is named, even one on a later page of the table" {
   tab = open_with("budget 3 samples\n" + "split > a: b: delay 1 sample > join\n".repeat(5))
   late = ["abbbb", "babbb", "bbabb", "bbbab", "bbbba", "bbbbb"]
