@@ -93,3 +93,36 @@ test "any jumble of the notation is read or refused, with spans that are in the 
 
   for span in spans { expect not text[span.start..span.end].is_blank() }
 }
+
+// The time that so many half samples take, by long division, cut off after `places` decimals.
+fn time_of(halves: Int, rate: Rate, places: Int) -> Text {
+  var text: Text = "{500 * halves / rate}.", rest = 500 * halves % rate
+  for _ in 0..places {
+    text.add("{10 * rest / rate}")
+    rest = 10 * rest % rate
+  }
+
+  text
+}
+
+test "a time counts as the samples that it's typed as, however near it is to a turning point" (
+  rate: Rate,
+  count: u16,
+  places: u8,
+) {
+  // A delay turns from `count` to one more at half a sample, and a budget at a whole one.
+  for (word, halves) in [("delay", 2 * Int(count) + 1), ("budget", 2 * Int(count) + 2)] {
+    turning_point = time_of(halves, rate, 40)
+    for last in 0..10 {
+      // With four decimals or more, it's within a sample of the turning point.
+      typed: Text = "{time_of(halves, rate, 3 + Int(places) % 21)}{last}"
+      samples = Int(count) + Int(typed.pad_end(turning_point.size, fill: '0') >= turning_point)
+      text: Text = "rate {rate} > {word} {typed} ms"
+      if word == "delay" {
+        expect routes_in(text) == ["direct {samples}"]
+      } else {
+        expect sketch_of(text).budget?.as_budget(rate) == samples
+      }
+    }
+  }
+}
