@@ -12,8 +12,8 @@ pub table Measure | noun: Str {
   crossover       | "lr order"
 }
 
-// The span covers the number and its unit.
-pub data Amount { measure: Measure, number: F64, span: Span }
+// `number` is the float that's nearest to `digits`. The span covers the number and its unit.
+pub data Amount { measure: Measure, digits: Text, number: F64, span: Span }
 
 pub fn Amount.problem(self, message: Str) -> Problem { Problem { span: @span, message } }
 
@@ -75,7 +75,7 @@ pub fn amounts(words: [Token], starts_in_hertz: Bool) -> List<Amount> {
       fail Problem { span: word.span, message: "{word.text} needs a unit that fits." }
     }
 
-    found.push(Amount { measure: :hertz, number, span: word.span })
+    found.push(Amount { measure: :hertz, digits: word.text, number, span: word.span })
     at += 1
   }
 
@@ -85,10 +85,10 @@ pub fn amounts(words: [Token], starts_in_hertz: Bool) -> List<Amount> {
 fn pair(first: Token, second: Token) -> Amount? {
   span = Span { ..first.span, end: second.span.end }
   if word_before_number(first.text) is some(measure) {
-    return Amount { measure, number: try second.text.to_float(), span }
+    return Amount { measure, digits: second.text, number: try second.text.to_float(), span }
   }
 
   // Multiplying by 1000 would round twice, and could push a frequency past half the rate.
   digits: Text = if second.text.starts_with("k") { "{first.text}e3" } else { first.text }
-  Amount { measure: try word_after_number(second.text), number: try digits.to_float(), span }
+  Amount { measure: try word_after_number(second.text), digits, number: try digits.to_float(), span }
 }

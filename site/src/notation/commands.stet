@@ -2,7 +2,7 @@
 import ../figures
 import ../signal/chain { Effect }
 import ../signal/filter { Decibels, Filter, Order, Quality, Shape, Slope, Tuning }
-import ../signal/timing { Length, Nanoseconds, Rate, Samples, half_rate }
+import ../signal/timing { Length, Rate, Samples, Ticks, half_rate, time_places }
 import ./amounts { Amount, amounts, tokens }
 import ./phrases { Phrase, Problem, Span }
 import ./words { Slot, Word, slot_for }
@@ -53,12 +53,10 @@ pub fn Command.rate(self) -> Rate {
 }
 
 pub fn Command.length(self) -> Length {
-  // A time goes to the nearest nanosecond, since 4.1 ms as a float is a hair short of 4,100,000.
-  // The bound is a little over a half to allow for the claim's own rounding.
   claim if succeeds {
     @amounts.get(:size) is some(typed) and match result {
       :time(time) =>
-        typed.measure == :milliseconds and (F64(time) - typed.number * 1e6).abs() <= 0.501
+        typed.measure == :milliseconds and ticks(typed) returns exact and time == exact
       :samples(count) => typed.measure != :milliseconds and typed.number.to_int() == count
     }
   }
@@ -67,11 +65,20 @@ pub fn Command.length(self) -> Length {
   if amount.number < 0.0 { fail amount.problem("A {@word.name} can't be negative.") }
   too_long = amount.problem("A {@word.name} is at most 10000 ms, or 1920000 samples.")
   if amount.measure == :milliseconds {
-    return :time(Nanoseconds.of((amount.number * 1e6).round().to_int_clamped()) else fail too_long)
+    return :time(ticks(amount) else fail too_long)
   }
 
   count = whole(amount) else fail amount.problem("Samples come in whole numbers.")
   :samples(Samples.of(count) else fail too_long)
+}
+
+// It's none if it's out of range. This reads the digits, since a float could round a time across
+// the edge of a sample.
+fn ticks(amount: Amount) -> Ticks? {
+  (units, rest) = amount.digits.cut('.')
+  decimals = rest else ""
+  if decimals.size > time_places { fail amount.problem("A time has at most {time_places} decimals.") }
+  Ticks.of(i128.parse("{units}{decimals.pad_end(time_places, fill: '0')}") catch _ { return none })
 }
 
 pub fn Command.gain(self) -> Effect {

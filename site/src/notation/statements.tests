@@ -1,5 +1,5 @@
+import ../signal/building { nanoseconds }
 import ../signal/filter { Tuning }
-import ../signal/timing { Nanoseconds }
 import ./phrases { phrases }
 import ./words { Word }
 
@@ -21,10 +21,10 @@ test "each word's example reads, and a filter has the shape that it names" (word
 
 test "amounts reach their places" {
   expect said("Rate 44.1k") == :rate(44_100)
-  expect said("budget 6.1 ms") == :budget(:time(6_100_000))
+  expect said("budget 6.1 ms") == :budget(nanoseconds(6_100_000))
   expect said("gain -6 dB") == :block(:gain(-6.0))
   expect said("gain -1x") == :block(:scale(-1.0))
-  expect said("delay 0.1 ms") == :block(:delay(2, :time(100_000)))
+  expect said("delay 0.1 ms") == :block(:delay(2, nanoseconds(100_000)))
   expect said("delay 3 samples") == :block(:delay(3, :samples(3)))
   expect tuning("peak q 2 9 dB 3 kHz")
     == Tuning { shape: :peak, hertz: 3000.0, slope: :quality(2.0), decibels: 9.0 }
@@ -32,9 +32,11 @@ test "amounts reach their places" {
   expect tuning("highpass 500 order 5")?.slope == :butterworth(5)
 }
 
+type Nanoseconds = Int where 0 <= it <= 10_000_000_000
+
 fn expect_read_exactly(time: Nanoseconds) {
   expect said("budget {time / 1_000_000}.{(time % 1_000_000).zero_pad(6)} ms")
-    == :budget(:time(time))
+    == :budget(nanoseconds(time))
 }
 
 test "each microsecond up to 20 ms is read exactly, and so are the extremes" {
@@ -46,9 +48,16 @@ test "any whole number of nanoseconds is read exactly" (time: Nanoseconds) {
   expect_read_exactly(time)
 }
 
-test "a finer time goes to the nearest nanosecond" {
-  expect said("budget 1.0000004 ms") == :budget(:time(1_000_000))
-  expect said("budget 1.0000006 ms") == :budget(:time(1_000_001))
+test "a finer time is read exactly or refused, and never rounded" {
+  expect said("budget 0.{"0".repeat(23)}7 ms") == :budget(:time(7))
+  expect complaint("budget 0.{"0".repeat(24)}7 ms") == "A time has at most 24 decimals."
+  expect complaint("budget 10000.{"0".repeat(23)}1 ms").starts_with("A budget is at most")
+}
+
+test "a time may have a sign, or digits on just one side of its point" {
+  expect said("budget {each("+2", "2.", "002.00")} ms") == :budget(nanoseconds(2_000_000))
+  expect said("budget {each(".5", "+.5")} ms") == :budget(nanoseconds(500_000))
+  expect said("budget {each("0", "-0", "-.0")} ms") == :budget(nanoseconds(0))
 }
 
 test "a filter may be tuned up to half the rate, and no further" {

@@ -1,4 +1,4 @@
-import ./building { block, branch, delay, split }
+import ./building { block, branch, delay, nanoseconds, split }
 
 fn hearing_aid() -> List<Stage> {
   bands = split([branch("low", [delay(30), block(:invert)]), branch("high", [delay(31)])])
@@ -15,7 +15,7 @@ test "delays add up along each route" {
 }
 
 test "a route that just meets the budget isn't late, and one more sample is" {
-  budget = each(Length.time(3_000_000), Length.time(3_062_499), Length.samples(48))
+  budget = each(nanoseconds(3_000_000), nanoseconds(3_062_499), Length.samples(48))
   expect summary(find_routes(hearing_aid(), 16_000, budget).late) == ["aid › high 49"]
 }
 

@@ -28,7 +28,7 @@ fn budget_text(budget: Length, rate: Rate) -> Text {
   allowed = figures.samples(budget.as_budget(rate))
   match budget {
     :samples(_) => allowed
-    :time(nanoseconds) => "{figures.plain(F64(nanoseconds) / 1e6, 6)} ms ({allowed})"
+    :time(ticks) => "{figures.exact_time(ticks)} ({allowed})"
   }
 }
 
