@@ -64,6 +64,8 @@ test "a filter may be tuned up to half the rate, and no further" {
   expect complaint("notch 8 kHz") == ""
   expect complaint("notch 8001")
     == "Refused: 8.001 kHz is beyond 8 kHz, which is half the sample rate."
+  expect complaint("notch 8000.0001")
+    == "Refused: 8000.0001 Hz is beyond 8 kHz, which is half the sample rate."
   expect complaint("notch -5 Hz") == "A filter is tuned to 1 Hz or more."
 }
 
