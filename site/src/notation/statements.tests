@@ -69,6 +69,20 @@ test "a filter may be tuned up to half the rate, and no further" {
   expect complaint("notch -5 Hz") == "A filter is tuned to 1 Hz or more."
 }
 
+test "the two pitches in a refusal read back as the typed one and the limit" (rate: Rate) {
+  hertz = F64(rate) / 2.0 + 10.0.powi(each(-10..=4))
+  _ = read_statement(phrases("notch {hertz}")[0], rate) catch problem {
+    words = problem.message.replace(",", "").split(' ').list().map(word => Text(word))
+    for (at, wanted) in [(1, hertz), (5, F64(rate) / 2.0)] {
+      expect "{words[at]}e{if words[at + 1] == "kHz" { 3 } else { 0 }}".to_float() == wanted
+    }
+
+    return
+  }
+
+  panic("it wasn't refused")
+}
+
 test "a mistake gets a sentence that helps" {
   expect complaint("lowsh") == "“lowsh” isn't in the notation. Try “lowshelf 500 Hz -6 dB”."
   expect complaint("dealy 2 ms") == "“dealy” isn't in the notation. Try “delay 2 ms”."
