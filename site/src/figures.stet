@@ -32,6 +32,11 @@ pub fn hertz(frequency: F64) -> Text {
   if frequency < 1000.0 { "{plain(frequency, 3)} Hz" } else { "{plain(frequency / 1000.0, 6)} kHz" }
 }
 
+// The same, unless that would leave out a digit.
+pub fn exact_hertz(frequency: F64) -> Text {
+  if plain(frequency, 3).to_float() == frequency { hertz(frequency) } else { "{frequency} Hz" }
+}
+
 pub fn decibels(level: F64) -> Text { "{signed(level, 1)} dB" }
 
 pub fn samples(count: Int) -> Text { count.with_noun("sample", "samples") }

@@ -96,7 +96,7 @@ pub fn Command.filter(self, shape: Shape, rate: Rate) -> Effect {
   tuned = Filter(tuning, rate) catch reason {
     fail frequency.problem(match reason {
       :too_low => "A filter is tuned to 1 Hz or more."
-      :beyond_half_rate => "Refused: {figures.hertz(tuning.hertz)} is beyond {figures.hertz(half_rate(rate))}, which is half the sample rate."
+      :beyond_half_rate => "Refused: {figures.exact_hertz(tuning.hertz)} is beyond {figures.hertz(half_rate(rate))}, which is half the sample rate."
     })
   }
 
