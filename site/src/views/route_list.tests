@@ -81,3 +81,9 @@ test "a route is lit through each split that it crosses" {
   tab.hover(css(".routes tbody tr:last-child"))
   expect tab.count(css(".lit")) == 8
 }
+
+test "a late route isn't mistaken for others because of a comma or an arrow in its name" {
+  (name, others) = each(("low, high", "low: high:"), ("aid › low", "aid: split > low: join >"))
+  tab = open_with("budget 0 ms > split > {others} {name}: delay 1 ms > join")
+  expect verdict(tab) == "Over the budget of 0 ms (0 samples): “{name}”"
+}
