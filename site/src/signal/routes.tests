@@ -1,3 +1,4 @@
+import ../notation/sketch { read_sketch }
 import ./building { block, branch, delay, nanoseconds, split }
 
 fn hearing_aid() -> List<Stage> {
@@ -34,4 +35,31 @@ test "routes are counted without being listed" {
   expect count_routes(List.filled(10, pair)) == most_routes
   expect walks(List.filled(10, pair)).size == most_routes
   expect count_routes(List.filled(100, pair)) == most_routes + 1
+}
+
+fn name_in(typed: Str) -> Text? {
+  :accepted(found) = read_sketch("split > {typed}: join") else return none
+  [:split(_, branches, _)] = found.stages else panic("that isn't one split")
+  branches[0].name
+}
+
+test "no two lists of routes read alike on the page, whatever their branches are called" {
+  pieces = ["", "a", " a", "  a", "\ta", ", a", " › a", "“", "”", "”, “", "” › “"]
+  words = pieces.flat_map(x => pieces.flat_map(y => pieces.map(z => Text("{x}{y}{z}"))))
+  names = Set.of(words.filter_map(word => name_in(word)))
+  short_names = Set.of(words.filter(word => word.size <= 5).filter_map(word => name_in(word)))
+  var seen = Set<Text>()
+  for one in names {
+    var lists: List<List<List<Text>>> = [[[one]]]
+    for other in short_names { lists += [[[one, other]], [[one], [other]]] }
+    for list in lists {
+      routes = list.map(way => Route(way.map(name => Step.enter(0, name))))
+      written = routes.map(route => route.name()).join(", ")
+
+      // A browser draws any run of blanks as one space.
+      shown = written.words().list().join(" ")
+      expect not seen.has(shown)
+      seen.add(shown)
+    }
+  }
 }
