@@ -16,7 +16,8 @@ pub fn read_statement(phrase: Phrase, rate: Rate) -> Statement {
       fail phrase.problem("Put the branch's name before the colon.")
     }
 
-    return :branch(phrase.text)
+    // Names that differ only in their spacing would look the same on the page.
+    return :branch(phrase.text.words().list().join(" "))
   }
 
   command = read_command(phrase)

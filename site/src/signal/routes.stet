@@ -24,8 +24,15 @@ fn Route.new(steps: [Step]) -> Route {
 
 // A route is named by the branches that it takes.
 pub fn Route.name(self) -> Text {
-  names = @steps.filter_map(step => if step is :enter(_, name) { some(name) } else { none })
+  names =
+    @steps.filter_map(step => if step is :enter(_, name) { some(set_off(name)) } else { none })
   if names.is_empty() { "direct" } else { names.join(" › ") }
+}
+
+// A name is quoted if it could be taken for several, and a closing quote inside it is doubled.
+fn set_off(name: Str) -> Text {
+  if not [",", "›", "“", "”"].any(mark => name.contains(mark)) { return name }
+  "“{name.replace("”", "””")}”"
 }
 
 // The delays that add up to `samples`, in order.
