@@ -87,3 +87,10 @@ test "a late route isn't mistaken for others because of a comma or an arrow in i
   tab = open_with("budget 0 ms > split > {others} {name}: delay 1 ms > join")
   expect verdict(tab) == "Over the budget of 0 ms (0 samples): “{name}”"
 }
+
+test "the pages stay in reach when a shorter sketch still needs them" {
+  tab = open_with("split > a: b: join\n".repeat(5))
+  tab.type(css(".routes select"), "10")
+  write(tab, "split > a: b: join\n".repeat(4))
+  expect tab.is_visible("Next page")
+}
