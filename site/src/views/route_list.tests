@@ -94,3 +94,26 @@ test "the pages stay in reach when a shorter sketch still needs them" {
   write(tab, "split > a: b: join\n".repeat(4))
   expect tab.is_visible("Next page")
 }
+
+test "paging reaches every route, at any size of page and as the sketch changes" {
+  tab = open_with("split > a: b: join\n".repeat(7))
+  for size in tab.texts(css(".routes option")) {
+    tab.type(css(".routes select"), size)
+    for count in [26, 25, 11, 10, 1, 51] {
+      names: List<Text> = List.filled_by(count, i => "r{i}")
+      write(tab, "split > {names.join(": ")}: join")
+      var listed = List<Text>()
+      while tab.is_visible("Previous page") and not tab.is_disabled("Previous page") {
+        tab.click("Previous page")
+      }
+
+      loop {
+        listed += tab.texts(css(".routes tbody tr > :first-child"))
+        if not tab.is_visible("Next page") or tab.is_disabled("Next page") { break }
+        tab.click("Next page")
+      }
+
+      expect listed == names
+    }
+  }
+}
