@@ -78,7 +78,10 @@ pub view RouteList(sketch: Sketch, on.trace: List<Id>?) {
         </data_table.TableRow>
       }
     </data_table.Table>
-    if @rows.size > data_table.Query {}.page_size { <data_table.Footer table={@table}/> }
+    // The footer also chooses the size of a page, so it stays while a large one holds every row.
+    if @table.page_count > 1 or @rows.size > data_table.Query {}.page_size {
+      <data_table.Footer table={@table}/>
+    }
   </section>
 }
 
