@@ -77,6 +77,13 @@ test "a sketch that's too large is refused, and not cut short" {
     == ["13: Splits go at most 12 deep."]
 }
 
+test "so is one whose routes' names would take too long to draw" {
+  text: Text = "split > {"a".repeat(5000)}: {"b".repeat(5000)}: join\n"
+  expect problems(text) == []
+  expect problems(text.repeat(10))
+    == ["10: The routes' names are too long to list. Shorten the branches' names."]
+}
+
 const pieces = [
   "split\n", "join\n", "a:", "b:", ":", "delay ", "lowpass ", "rate ", "9", "-", ".", "k", "ms",
   " q ", "é", "#", ">", "\n",
