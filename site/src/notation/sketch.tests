@@ -1,3 +1,4 @@
+import random
 import ../examples { Example }
 import ../signal/filter { Shape }
 import ../signal/routes { find_routes }
@@ -82,6 +83,21 @@ test "so is one whose routes' names would take too long to draw" {
   expect problems(text) == []
   expect problems(text.repeat(10))
     == ["10: The routes' names are too long to list. Shorten the branches' names."]
+}
+
+test "an accepted sketch's routes have at most a megabyte of names, and short names always fit" (
+  seed: u32,
+) {
+  var rng = random.new(seed)
+  name = ["a", "”", "耳"][rng.below(3)].repeat(2.pow(rng.below(11)))
+  (pairs, singles) = (rng.below(11), rng.below(10))
+  inside =
+    "split > {name}1: {name}2: join\n".repeat(pairs) + "split > {name}: join\n".repeat(singles)
+  match read_sketch("split > {name}: {inside} join") {
+    :accepted(found) =>
+      expect find_routes(found.stages, found.rate, none).all.sum(it => it.name().size) <= 1_000_000
+    :refused(_) => expect name.size > 16
+  }
 }
 
 const pieces = [
