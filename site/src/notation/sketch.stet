@@ -1,7 +1,7 @@
 // Reads a whole sketch, or says all that's wrong with it.
 import ../signal/chain { Block, Id, Stage, runs_at }
 import ../signal/points { parts_with, sounds_like, upstream }
-import ../signal/routes { count_routes, most_routes }
+import ../signal/routes { count_routes, longest_name, most_bytes_of_names, most_routes }
 import ../signal/timing { Length, Rate, highest_rate }
 import ./nesting { Misplaced, Nesting }
 import ./phrases { Phrase, Problem, Span, phrases, span_at }
@@ -118,11 +118,8 @@ fn Reader.finish(edit self) -> Reading {
     @problems.push(Problem { span: @spans[id], message: "This split needs a “join”." })
   }
 
-  if count_routes(@nesting.stages) > most_routes and @spans.last() is some(span) {
-    @problems.push(Problem {
-      span,
-      message: "There are too many routes to list. The most is {most_routes}.",
-    })
+  if why_unlistable(@nesting.stages) is some(message) and @spans.last() is some(span) {
+    @problems.push(Problem { span, message })
   }
 
   if not @problems.is_empty() {
@@ -130,6 +127,19 @@ fn Reader.finish(edit self) -> Reading {
   }
 
   :accepted(Sketch { rate: @rate, budget: @budget, stages: @nesting.stages, spans: @spans })
+}
+
+fn why_unlistable(stages: [Stage]) -> Text? {
+  count = count_routes(stages)
+  if count > most_routes {
+    return "There are too many routes to list. The most is {most_routes}."
+  }
+
+  if count * longest_name(stages) > most_bytes_of_names {
+    return "The routes' names are too long to list. Shorten the branches' names."
+  }
+
+  none
 }
 
 // A place in the path where the signal can be looked at.

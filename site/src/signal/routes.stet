@@ -6,6 +6,9 @@ import ./walks { Step, is_walk, walks }
 // Splits in a row multiply their routes, so a short sketch could have billions.
 pub const most_routes = 1024
 
+// A branch's name is repeated in every route that takes it, and too much text freezes the page.
+pub const most_bytes_of_names = 1_000_000
+
 pub type Route { pub readonly steps: List<Step>, pub readonly samples: Int }
   claim @samples == declared_delay(@steps)
 
@@ -22,11 +25,13 @@ fn Route.new(steps: [Step]) -> Route {
   Route { steps, samples }
 }
 
+const arrow = " › "
+
 // A route is named by the branches that it takes.
 pub fn Route.name(self) -> Text {
   names =
     @steps.filter_map(step => if step is :enter(_, name) { some(set_off(name)) } else { none })
-  if names.is_empty() { "direct" } else { names.join(" › ") }
+  if names.is_empty() { "direct" } else { names.join(arrow) }
 }
 
 // A name is quoted if it could be taken for several, and a closing quote inside it is doubled.
@@ -73,6 +78,18 @@ pub fn find_routes(stages: [Stage], rate: Rate, budget: Length?) -> Routes {
   allowed = budget?.as_budget(rate) else return Routes { all, late: [] }
   late = all.filter(route => route.samples > allowed)
   Routes { all, late }
+}
+
+// No route's name has more bytes than this, leaving aside "direct".
+pub fn longest_name(stages: [Stage]) -> Int {
+  var size = 0
+  for stage in stages {
+    :split(_, branches, _) = stage else continue
+    sizes = branches.map(branch => set_off(branch.name).size + longest_name(branch.chain))
+    size += arrow.size + (sizes.max() else 0)
+  }
+
+  size
 }
 
 // Counts without listing them, and stops at one more than `most_routes`.
