@@ -37,3 +37,10 @@ test "a long sketch scrolls to the block that's clicked" {
     expect tab.bounding_boxes(css(".is-marked"))[0].overlaps(tab.bounding_box(css(".source")))
   }
 }
+
+test "undoing a slip in the pitch field leaves the sketch alone" {
+  tab = open_with("gain 3 dB")
+  tab.type("Pitch in hertz", "250")
+  tab.press("ctrl+z")
+  expect tab.value("Sketch") == "gain 3 dB" and tab.is_focused("Pitch in hertz")
+}
