@@ -1,4 +1,4 @@
-import test_tabs { css, open_tab }
+import test_tabs { css, open_tab, wait }
 import ../steps { heading, open_with, write }
 
 with test_tabs
@@ -43,4 +43,33 @@ test "undoing a slip in the pitch field leaves the sketch alone" {
   tab.type("Pitch in hertz", "250")
   tab.press("ctrl+z")
   expect tab.value("Sketch") == "gain 3 dB" and tab.is_focused("Pitch in hertz")
+}
+
+test "each undo key reaches the sketch from every control, except a field with text of its own" {
+  (keys, stepped) = each(
+    ("ctrl+z", "gain 1 dB"),
+    ("meta+z", "gain 1 dB"),
+    ("ctrl+shift+z", "gain 3 dB"),
+    ("ctrl+y", "gain 3 dB"),
+  )
+  tab = open_tab("/")
+  for control in [
+    "Sketch",
+    "gain in dB",
+    "Keep the plot at the output",
+    "Guide",
+    "Pitch in hertz",
+  ] {
+    for gain in 1..=3 {
+      write(tab, "gain {gain} dB")
+      wait(1s)
+    }
+
+    tab.click("Undo")
+    is_other_field = control == "Pitch in hertz"
+    if is_other_field { tab.type(control, "250") }
+    tab.press_in(control, keys)
+    expect tab.value("Sketch") == if is_other_field { "gain 2 dB" } else { stepped }
+    expect tab.is_focused(control)
+  }
 }
