@@ -32,6 +32,7 @@ pub action go_to(offset: Size) {
 
 pub fn hear_undo_keys(event: KeyEvent) {
   if not (event.ctrl or event.meta) or event.alt { return }
+  if event.in_text_field and focused_field() is none { return }
   match event.key {
     "z" | "Z" => pad.step(if event.shift { :redo } else { :undo })
     "y" => pad.step(:redo)
@@ -42,9 +43,12 @@ pub fn hear_undo_keys(event: KeyEvent) {
   if event.in_text_field { go_to(pad.cursor) }
 }
 
+// The sketch's field, if it has the focus. The page has no other textarea.
+fn focused_field() -> HTMLTextAreaElement? { document.active_element?.as<HTMLTextAreaElement>() }
+
 fn follow_caret() {
   // A field without the focus moves its caret when its text is replaced, which nobody asked for.
-  field = document.active_element?.as<HTMLTextAreaElement>() else return
+  field = focused_field() else return
   pad.move_cursor(String.slice(field.value, 0, field.selection_end).size)
 }
 
