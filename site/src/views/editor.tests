@@ -73,3 +73,15 @@ test "each undo key reaches the sketch from every control, except a field with t
     expect tab.is_focused(control)
   }
 }
+
+test "going to a slider and back by keyboard keeps the place in the text" {
+  tab = open_with("gain 3 dB\ninvert")
+  for key in ["up", "escape", "tab", "right", "shift+tab", "#"] { tab.press(key) }
+  expect tab.value("Sketch") == "gain 3.5 dB#\ninvert"
+}
+
+test "the plot follows the moving end of a selection" {
+  tab = open_with("gain 3 dB\ninvert")
+  tab.press("shift+up")
+  expect heading(tab) == "Response after the gain"
+}
