@@ -1,4 +1,4 @@
-import test_tabs { css, open_tab, wait }
+import test_tabs { css, open_blank_tab, open_tab, wait }
 import ../steps { heading, open_with, write }
 
 with test_tabs
@@ -84,4 +84,37 @@ test "the plot follows the moving end of a selection" {
   tab = open_with("gain 3 dB\ninvert")
   tab.press("shift+up")
   expect heading(tab) == "Response after the gain"
+}
+
+test "whatever has moved the cursor, typing goes on at the part that's plotted" {
+  tab = open_blank_tab()
+  tab.add_touch_screen()
+  tab.visit("/")
+  write(tab, "delay 1 ms # 🦻\ngain 3 dB\ninvert")
+  wait(1s)
+  for key in ["up", "end"] { tab.press(key) }
+  match each("slider", "undo", "tap", "layout") {
+    "slider" => tab.type("gain in dB", "100")
+    "undo" => {
+      tab.type("gain in dB", "100")
+      tab.click("Undo")
+    }
+    "tap" => tab.tap(css(".block.delay"))
+    else => tab.resize(600, 800)
+  }
+
+  plotted = heading(tab)
+  expect plotted.starts_with("Response after the")
+  tab.press_in("Sketch", "space")
+  expect heading(tab) == plotted and tab.count(css(".stale")) == 0
+}
+
+test "but a click in the text goes where it's aimed, and a selection outlasts the focus" {
+  tab = open_with("gain 3 dB\ninvert")
+  tab.press("up")
+  tab.type("gain in dB", "100")
+  tab.click("Sketch")
+  expect heading(tab) == "Response at the output"
+  for key in ["shift+home", "escape", "tab", "shift+tab", "#"] { tab.press(key) }
+  expect tab.value("Sketch") == "gain 10 dB\n#"
 }
