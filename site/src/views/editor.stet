@@ -24,9 +24,8 @@ pub action go_to(offset: Size) {
   pad.move_cursor(offset)
   await next_draw()
   field = document.element("textarea#source")
-  caret = pad.text.first_bytes(offset).utf16_size()
   field.blur()
-  field.set_selection_range(caret, caret)
+  put_caret(field, offset)
   field.focus()
 }
 
@@ -49,7 +48,28 @@ fn focused_field() -> HTMLTextAreaElement? { document.active_element?.as<HTMLTex
 fn follow_caret() {
   // A field without the focus moves its caret when its text is replaced, which nobody asked for.
   field = focused_field() else return
-  pad.move_cursor(String.slice(field.value, 0, field.selection_end).size)
+  pad.move_cursor(caret_in(field))
+}
+
+// While the focus is elsewhere, a slider, Undo or a tap can move the cursor away from the caret.
+fn rejoin_cursor() {
+  field = focused_field() else return
+  if caret_in(field) != pad.cursor { put_caret(field, pad.cursor) }
+}
+
+// In a selection, it's the end that moves.
+fn caret_in(field: HTMLTextAreaElement) -> Size {
+  is_backward = field.selection_direction == :backward
+  String.slice(
+    field.value,
+    0,
+    if is_backward { field.selection_start } else { field.selection_end },
+  ).size
+}
+
+fn put_caret(field: HTMLTextAreaElement, offset: Size) {
+  caret = pad.text.first_bytes(offset).utf16_size()
+  field.set_selection_range(caret, caret)
 }
 
 pub view Editor() {
@@ -63,6 +83,7 @@ pub view Editor() {
         id="source"
         aria-label="Sketch"
         marks={marked().map(mark)}
+        on.focus={rejoin_cursor()}
         on.input={follow_caret()}
         on.pointerup={follow_caret()}
         on.keyup={follow_caret()}
