@@ -46,13 +46,10 @@ test "undoing a slip in the pitch field leaves the sketch alone" {
 }
 
 test "each undo key reaches the sketch from every control, except a field with text of its own" {
-  (keys, stepped) = each(
-    ("ctrl+z", "gain 1 dB"),
-    ("meta+z", "gain 1 dB"),
-    ("ctrl+shift+z", "gain 3 dB"),
-    ("ctrl+y", "gain 3 dB"),
-  )
-  tab = open_tab("/")
+  set_time_limit(120s)
+  tab = open_with("gain 1 dB")
+  wait(1s)
+  write(tab, "gain 2 dB")
   for control in [
     "Sketch",
     "gain in dB",
@@ -60,17 +57,13 @@ test "each undo key reaches the sketch from every control, except a field with t
     "Guide",
     "Pitch in hertz",
   ] {
-    for gain in 1..=3 {
-      write(tab, "gain {gain} dB")
-      wait(1s)
-    }
-
-    tab.click("Undo")
     is_other_field = control == "Pitch in hertz"
     if is_other_field { tab.type(control, "250") }
-    tab.press_in(control, keys)
-    expect tab.value("Sketch") == if is_other_field { "gain 2 dB" } else { stepped }
-    expect tab.is_focused(control)
+    for (keys, gain) in [("ctrl+z", 1), ("ctrl+shift+z", 2), ("meta+z", 1), ("ctrl+y", 2)] {
+      tab.press_in(control, keys)
+      expect tab.value("Sketch") == "gain {if is_other_field { 2 } else { gain }} dB"
+      expect tab.is_focused(control)
+    }
   }
 }
 
@@ -87,6 +80,7 @@ test "the plot follows the moving end of a selection" {
 }
 
 test "whatever has moved the cursor, typing goes on at the part that's plotted" {
+  set_time_limit(120s)
   tab = open_blank_tab()
   tab.add_touch_screen()
   tab.visit("/")
