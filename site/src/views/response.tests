@@ -1,4 +1,4 @@
-import test_tabs { BrowserTab, css }
+import test_tabs { BrowserTab, css, wait }
 import ../steps { open_with, write }
 
 with test_tabs
@@ -79,4 +79,21 @@ test "a notch and the chosen pitch are marked where they fall" {
     box = tab.bounding_boxes(css(marker))[0]
     expect (box.x + box.width / 2.0).is_near(graph.x + graph.width / 2.0, 1.5)
   }
+}
+
+test "the keyboard reaches every notch, and not just those that are listed" {
+  tab = open_with(comb)
+  for (button, direction) in [("Next notch", 1), ("Previous notch", -1)] {
+    for step in 1..=8 {
+      tab.press_in(button, "enter")
+      expect tab.value("Pitch in hertz") == "{500 + 1000 * (direction * step).floor_mod(8)}"
+    }
+  }
+}
+
+test "it reaches the dial's explanation too" {
+  tab = open_with(comb)
+  tab.press_in("Pitch in hertz", "tab")
+  wait(1s)
+  expect tab.is_visible("A hand's length is its strength, and its angle is its phase")
 }

@@ -1,4 +1,4 @@
-import test_tabs { BrowserTab, css, open_tab }
+import test_tabs { BrowserTab, css, open_tab, role }
 import ../steps { open_with, write }
 
 with test_tabs
@@ -74,6 +74,15 @@ test "pointing at a route lights it in the diagram" {
   expect tab.count(css(".lit")) == 4
   tab.hover(css("h1"))
   expect tab.count(css(".lit")) == 7
+}
+
+test "so does reaching it with Tab" {
+  tab = open_with("split > aid: mute > leak: join")
+  tab.focus(role(:button, "Samples"))
+  for (keys, wires) in [("tab", 5), ("tab", 4), ("shift+tab", 5), ("shift+tab", 7)] {
+    tab.press(keys)
+    expect tab.count(css(".lit")) == wires
+  }
 }
 
 test "a route is lit through each split that it crosses" {
