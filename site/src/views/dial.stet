@@ -28,6 +28,7 @@ pub view Dial(traces: [Trace], aspect: Aspect, hertz: F64, on.pick: F64) {
     <svg
       viewBox="-50 -50 100 100"
       role="img"
+      tabindex="0"
       data-tip="A hand's length is its strength, and its angle is its phase"
       aria-label="The strength and phase of each signal"
     >

@@ -1,4 +1,5 @@
 // The frequency response at the point that the cursor touches.
+import icons { Icon }
 import widgets/tabs
 import ../drawing/labels
 import ../drawing/plot { plot_at }
@@ -67,6 +68,25 @@ view Notches(notches: [Notch], picked: F64, on.pick: F64) {
         {figures.hertz(figures.three_digits(notch.hertz))}
       </button>
     }
-    if notches.size > most_notches_listed { <span>"…"</span> }
+    if notches.size > most_notches_listed {
+      pitches = notches.map(notch => notch.pitch())
+      <span>"…"</span>
+      <button
+        class="plain"
+        aria-label="Previous notch"
+        data-tip="Previous notch"
+        on.click={on.pick(pitches.last_where(it => it < picked) else pitches[pitches.size - 1])}
+      >
+        <Icon name={icons.chevron_left}/>
+      </button>
+      <button
+        class="plain"
+        aria-label="Next notch"
+        data-tip="Next notch"
+        on.click={on.pick(pitches.first_where(it => it > picked) else pitches[0])}
+      >
+        <Icon name={icons.chevron_right}/>
+      </button>
+    }
   </p>
 }

@@ -3,6 +3,8 @@
 header { display: flex; flex-wrap: wrap; align-items: baseline; gap: 0.1rem 1rem; margin-bottom: 0.2rem; }
 .verdict { max-height: 4.5lh; overflow: auto; font-size: 0.85rem; }
 
+.routes :global(tr:focus-visible) { outline-offset: -2px; }
+
 @media (min-width: 900px) {
   .routes :global(:is(td, th)) { height: 1.8rem; padding-block: 0; font-size: 0.82rem; }
 }

@@ -32,7 +32,7 @@ fn budget_text(budget: Length, rate: Rate) -> Text {
   }
 }
 
-// `on.trace` gives the branches of the route that the pointer is over.
+// `on.trace` gives the branches of the route that the pointer or the focus is on.
 pub view RouteList(sketch: Sketch, on.trace: List<Id>?) {
   live routes = find_routes(sketch.stages, sketch.rate, sketch.budget)
   live allowed = sketch.budget?.as_budget(sketch.rate)
@@ -61,7 +61,10 @@ pub view RouteList(sketch: Sketch, on.trace: List<Id>?) {
           table={@table}
           index={index}
           row={row}
+          tabindex="0"
           on.pointermove={on.trace(route.branches())}
+          on.focus={on.trace(route.branches())}
+          on.blur={on.trace(none)}
         >
           view cell(record, field) {
             match field {

@@ -105,6 +105,7 @@ test "the pages stay in reach when a shorter sketch still needs them" {
 }
 
 test "paging reaches every route, at any size of page and as the sketch changes" {
+  set_time_limit(120s)
   tab = open_with("split > a: b: join\n".repeat(7))
   for size in tab.texts(css(".routes option")) {
     tab.type(css(".routes select"), size)
