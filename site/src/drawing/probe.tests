@@ -24,3 +24,9 @@ test "silence begins at −240 dB" {
   expect readings("gain -120 dB > gain -119.9 dB > gain -0.2 dB", :level, 99.0)
     == ["before −239.9 dB", "here silent"]
 }
+
+test "an aid of five bands and its leak have different colors" {
+  sketch = sketch_of("split > aid: split > a: b: c: d: e: join > leak: join")
+  traces = traces_at(sketch, sketch.output())
+  expect traces[0].tint != traces[1].tint
+}
