@@ -152,6 +152,16 @@ test "the routes, their delays and the late ones are the model's" (
   expect least == delays.min() and most == delays.max()
 }
 
+test "branches that are plotted together have different colors" (seed: u32) {
+  (draft, _) = drafted(seed)
+  sketch = sketch_of(draft.text)
+  for stop in draft.stops {
+    traces = traces_at(sketch, sketch.point_at(draft.text, stop.cursor))
+    tints = traces.filter(trace => trace.role == :branch).map(trace => trace.tint)
+    expect Set.of(tints).size == tints.size
+  }
+}
+
 test "the drafts have wide joins, deep splits and many routes" {
   drafts = List.filled_by(50, seed => drafted(u32(seed)))
   expect drafts.count(((draft, _)) => draft.stops.any(stop => stop.branches.size == 4)) >= 10
