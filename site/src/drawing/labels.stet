@@ -75,14 +75,15 @@ fn name_in(stages: [Stage], point: Id, trail: [Text]) -> Text? {
 
 // A branch has the same color, out of six, in the diagram and in the plot.
 pub fn tint(sketch: Sketch, branch: Id) -> Int {
-  branches_in(sketch.stages).count(other => other < branch) % 6 + 1
+  (branches_in(sketch.stages).find(branch) else panic("the branch is from another sketch")) % 6 + 1
 }
 
+// A split's own branches come together, so that up to six of them all differ in color.
 fn branches_in(stages: [Stage]) -> List<Id> {
   var ids = List<Id>()
   for stage in stages {
     :split(_, branches, _) = stage else continue
-    for branch in branches { ids += [branch.id] + branches_in(branch.chain) }
+    ids += branches.map(it => it.id) + branches.flat_map(it => branches_in(it.chain))
   }
 
   ids
