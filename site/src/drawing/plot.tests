@@ -77,3 +77,7 @@ test "two notch filters that are 15 Hz apart are both listed" {
   expect plot_of("notch {first} q 30 > notch {first + 15.0} q 30").notches.map(it => it.pitch())
     == [first, first + 15.0]
 }
+
+test "a muted branch's delay doesn't cut the plot short" {
+  expect plot_of("split > aid: delay 100 ms > mute > leak: join").reach == 8000.0
+}
