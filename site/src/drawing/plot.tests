@@ -81,3 +81,15 @@ test "two notch filters that are 15 Hz apart are both listed" {
 test "a muted branch's delay doesn't cut the plot short" {
   expect plot_of("split > aid: delay 100 ms > mute > leak: join").reach == 8000.0
 }
+
+test "muting a branch gives the same curve as deleting it" {
+  (aspect, delay) = (each(Aspect.all), each("delay 3 ms", "delay 900 ms"))
+  muted: Text = each("{delay} > mute", "mute > split > x: {delay} > y: join")
+  text = each(
+    "split > _ leak: lowpass 1k > join",
+    "split > aid: split > _ low: delay 2 ms > join > leak: join",
+  )
+  plots =
+    [Text("off: {muted} >"), ""].map(branch => plot_of(text.replace("_", branch), aspect: aspect))
+  expect plots[0].curves.last()?.path == plots[1].curves.last()?.path
+}
