@@ -2,7 +2,7 @@
 import ../figures
 import ../notation/sketch { Point, Sketch }
 import ../signal/chain { Stage }
-import ../signal/sweep { Notch, delay_range, notches, pitches }
+import ../signal/sweep { Notch, delay_range, notches, pitches, without_muted_branches }
 import ../signal/timing { half_rate }
 import ./axes { PitchAxis, ValueAxis, axis_over, pitch_axis }
 import ./probe { Aspect, Feed, Trace, Value, traces_at }
@@ -61,7 +61,7 @@ fn spots_of(trace: Trace, aspect: Aspect, feeds: [Feed]) -> List<Spot> {
 
 fn sweep_for(stages: [Stage], sketch: Sketch, aspect: Aspect) -> List<F64> {
   // A delay that every route shares turns the phase, but makes no ripple.
-  (least, most) = delay_range(stages)
+  (least, most) = delay_range(without_muted_branches(stages))
   ripple = if aspect == :phase { most } else { most - least }
   pitches(stages, sketch.rate, pitch_axis(sketch).lowest, ripple)
 }

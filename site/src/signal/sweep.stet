@@ -34,6 +34,19 @@ pub fn delay_range(stages: [Stage]) -> (Int, Int) {
   (least, most)
 }
 
+// A branch that has a mute in it adds nothing to its join, and so makes no ripple.
+pub fn without_muted_branches(take stages: List<Stage>) -> List<Stage> {
+  var kept = stages
+  for edit stage in kept {
+    if edit stage is :split(_, branches, _) {
+      branches.retain(branch => not branch.chain.any(it => it is :block(block) and block.effect is :mute))
+      for edit branch in branches { branch.chain = without_muted_branches(branch.chain) }
+    }
+  }
+
+  kept
+}
+
 pub fn tunings(stages: [Stage]) -> List<Tuning> {
   var found = List<Tuning>()
   for stage in stages {
