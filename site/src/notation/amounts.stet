@@ -90,5 +90,10 @@ fn pair(first: Token, second: Token) -> Amount? {
 
   // Multiplying by 1000 would round twice, and could push a frequency past half the rate.
   digits: Text = if second.text.starts_with("k") { "{first.text}e3" } else { first.text }
-  Amount { measure: try word_after_number(second.text), digits, number: try digits.to_float(), span }
+  Amount {
+    measure: try word_after_number(second.text),
+    digits,
+    number: try digits.to_float(),
+    span,
+  }
 }

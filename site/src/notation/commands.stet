@@ -55,8 +55,7 @@ pub fn Command.rate(self) -> Rate {
 pub fn Command.length(self) -> Length {
   claim if succeeds {
     @amounts.get(:size) is some(typed) and match result {
-      :time(time) =>
-        typed.measure == :milliseconds and ticks(typed) returns exact and time == exact
+      :time(time) => typed.measure == :milliseconds and ticks(typed) returns exact and time == exact
       :samples(count) => typed.measure != :milliseconds and typed.number.to_int() == count
     }
   }
@@ -64,9 +63,7 @@ pub fn Command.length(self) -> Length {
   amount = @needed(:size)
   if amount.number < 0.0 { fail amount.problem("A {@word.name} can't be negative.") }
   too_long = amount.problem("A {@word.name} is at most 10000 ms, or 1920000 samples.")
-  if amount.measure == :milliseconds {
-    return :time(ticks(amount) else fail too_long)
-  }
+  if amount.measure == :milliseconds { return :time(ticks(amount) else fail too_long) }
 
   count = whole(amount) else fail amount.problem("Samples come in whole numbers.")
   :samples(Samples.of(count) else fail too_long)
@@ -77,7 +74,10 @@ pub fn Command.length(self) -> Length {
 fn ticks(amount: Amount) -> Ticks? {
   (units, rest) = amount.digits.cut('.')
   decimals = rest else ""
-  if decimals.size > time_places { fail amount.problem("A time has at most {time_places} decimals.") }
+  if decimals.size > time_places {
+    fail amount.problem("A time has at most {time_places} decimals.")
+  }
+
   Ticks.of(i128.parse("{units}{decimals.pad_end(time_places, fill: '0')}") catch _ { return none })
 }
 

@@ -39,7 +39,9 @@ pub fn without_muted_branches(take stages: List<Stage>) -> List<Stage> {
   var kept = stages
   for edit stage in kept {
     if edit stage is :split(_, branches, _) {
-      branches.retain(branch => not branch.chain.any(it => it is :block(block) and block.effect is :mute))
+      branches.retain(
+        branch => not branch.chain.any(it => it is :block(block) and block.effect is :mute)
+      )
       for edit branch in branches { branch.chain = without_muted_branches(branch.chain) }
     }
   }
