@@ -1,7 +1,7 @@
 // What one phrase says, apart from the phrases round it.
 import ../signal/chain { Effect, suits }
 import ../signal/timing { Length, Rate }
-import ./commands { read_command }
+import ./commands { Command, read_command }
 import ./phrases { Phrase }
 
 pub type Statement = rate(Rate) | budget(Length) | split | branch(Text) | join | block(Effect)
@@ -10,6 +10,9 @@ pub fn read_statement(phrase: Phrase, rate: Rate) -> Statement {
   // However a filter is written, it isn't let through if it's tuned beyond half this rate.
   claim if succeeds and result is :block(:filter(tuned)) { tuned.tuning.hertz <= F64(rate) / 2.0 }
   claim if succeeds and result is :block(effect) { suits(effect, rate) }
+  claim if succeeds and not phrase.is_name {
+    read_command(phrase) returns typed and is_as_typed(result, typed)
+  }
 
   if phrase.is_name {
     if phrase.text.is_empty() {
@@ -41,5 +44,20 @@ pub fn read_statement(phrase: Phrase, rate: Rate) -> Statement {
     :peak => :block(command.filter(:peak, rate))
     :lowshelf => :block(command.filter(:lowshelf, rate))
     :highshelf => :block(command.filter(:highshelf, rate))
+  }
+}
+
+// No filter is retuned to make it fit, and no delay, budget or rate is altered or passed over.
+pub spec fn is_as_typed(statement: Statement, command: Command) -> Bool {
+  number = command.amounts.get(:size)?.number
+  match statement {
+    :rate(rate) => command.word == :rate and number?.to_int() == rate
+    :budget(length) =>
+      command.word == :budget and command.length() returns typed and length == typed
+    :block(:delay(_, length)) =>
+      command.word == :delay and command.length() returns typed and length == typed
+    :block(:filter(tuned)) =>
+      command.word.name == tuned.tuning.shape.name and number == tuned.tuning.hertz
+    else => command.word is :split | :join | :gain | :invert | :mute
   }
 }
