@@ -5,7 +5,7 @@ import ../signal/routes { count_routes, longest_name, most_bytes_of_names, most_
 import ../signal/timing { Length, Rate, highest_rate }
 import ./nesting { Misplaced, Nesting }
 import ./phrases { Phrase, Problem, Span, phrases, span_at }
-import ./statements { read_statement }
+import ./statements { read_statement, typed_rate }
 
 const usual_rate = 16_000
 
@@ -31,6 +31,11 @@ pub fn read_sketch(text: Str) -> Reading {
     every phrase in phrases(text) { agrees(phrase, sketch.rate, sketch.budget) }
   }
 
+  // No route is held to a budget that nobody typed.
+  claim if result is :accepted(sketch) and sketch.budget is not none {
+    any phrase in phrases(text) { read_statement(phrase, sketch.rate) returns :budget(_) }
+  }
+
   all = phrases(text)
   if all.get(most_phrases) is some(extra) {
     return :refused([extra.problem("A sketch has at most {most_phrases} parts.")])
@@ -41,6 +46,11 @@ pub fn read_sketch(text: Str) -> Reading {
     invariant reader.has_kept_every_part()
     invariant if reader.problems.is_empty() {
       every earlier in all[..i] { agrees(earlier, reader.rate, reader.budget) }
+    }
+
+    invariant if reader.problems.is_empty() and gives_rate(all[..i]) { reader.has_rate }
+    invariant if reader.budget is not none {
+      any earlier in all[..i] { read_statement(earlier, reader.rate) returns :budget(_) }
     }
 
     reader.add(phrase) catch failure {
@@ -54,25 +64,32 @@ pub fn read_sketch(text: Str) -> Reading {
   reader.finish()
 }
 
-// Whether a phrase reads with no mistake at this rate, and gives no other budget.
+// Whether a phrase reads with no mistake at this rate, and gives no other rate or budget.
 pub spec fn agrees(phrase: Phrase, rate: Rate, budget: Length?) -> Bool {
-  read_statement(phrase, rate) returns statement
-    and if statement is :budget(typed) { budget == typed }
+  read_statement(phrase, rate) returns statement and match statement {
+    :rate(typed) => rate == typed
+    :budget(typed) => budget == typed
+    else => true
+  }
 }
 
 // The rate governs the whole sketch, even the lines above it.
 fn rate_in(all: [Phrase]) -> Rate {
-  for phrase in all {
-    // Mistakes are reported later. While the rate has one, no filter is blamed for it.
-    statement = read_statement(phrase, usual_rate) catch _ {
-      if phrase.text.lower_ascii().starts_with("rate") { return highest_rate }
-      continue
-    }
-
-    if statement is :rate(given) { return given }
+  claim every i, phrase in all {
+    if typed_rate(phrase) is some(given) and not gives_rate(all[..i]) { result == given }
   }
 
-  usual_rate
+  for phrase in all {
+    if typed_rate(phrase) is some(given) { return given }
+  }
+
+  // Mistakes are reported later. While the rate has one, no filter is blamed for it.
+  has_mistake = all.any(it => not it.is_name and it.text.lower_ascii().starts_with("rate"))
+  if has_mistake { highest_rate } else { usual_rate }
+}
+
+spec fn gives_rate(all: [Phrase]) -> Bool {
+  any phrase in all { typed_rate(phrase) is not none }
 }
 
 type Reader {

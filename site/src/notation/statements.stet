@@ -14,6 +14,10 @@ pub fn read_statement(phrase: Phrase, rate: Rate) -> Statement {
     read_command(phrase) returns typed and is_as_typed(result, typed)
   }
 
+  claim if succeeds {
+    typed_rate(phrase) == if result is :rate(given) { some(given) } else { none }
+  }
+
   if phrase.is_name {
     if phrase.text.is_empty() {
       fail phrase.problem("Put the branch's name before the colon.")
@@ -45,6 +49,14 @@ pub fn read_statement(phrase: Phrase, rate: Rate) -> Statement {
     :lowshelf => :block(command.filter(:lowshelf, rate))
     :highshelf => :block(command.filter(:highshelf, rate))
   }
+}
+
+// The rate that a phrase gives, which can be read before the sketch's rate is known.
+pub fn typed_rate(phrase: Phrase) -> Rate? {
+  if phrase.is_name { return none }
+  command = read_command(phrase) catch _ { return none }
+  if command.word != :rate { return none }
+  command.rate() catch _ { return none }
 }
 
 // No filter is retuned to make it fit, and no delay, budget or rate is altered or passed over.
