@@ -48,6 +48,16 @@ test "a link asks before it replaces a saved sketch" {
   expect linked.value("Sketch") == "gain 3 dB"
 }
 
+test "the question warns that another tab can end the chance to undo" {
+  first = open_with("gain 3 dB")
+  linked = open_tab("/#sketch={codec.base64_url("mute")}")
+  expect linked.has_text(css("dialog"), "until you leave this tab or edit in another")
+  linked.click("Replace")
+  expect not linked.is_disabled("Undo")
+  write(first, "invert")
+  expect linked.is_disabled("Undo")
+}
+
 test "the cursor finds its block in a linked sketch that has carriage returns" {
   tab = open_tab("/#sketch={codec.base64_url("mute{"\r\n".repeat(9)}invert\r\ngain 1 dB")}")
   tab.press_in("Sketch", "ctrl+end")
