@@ -14,7 +14,7 @@ pub action open_sketch(text: Text) {
 
   if text == pad.text { return }
   if @has_own_work {
-    detail = "This browser keeps one sketch. Undo can bring yours back until you leave the page, and a copied link keeps it for good."
+    detail = "This browser keeps one sketch. Undo can bring yours back until you leave this tab or edit in another. A copied link keeps it for good."
     if not await dialog.confirm("Replace your sketch?", detail: detail, accept: "Replace") {
       return
     }
