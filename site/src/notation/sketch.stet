@@ -43,6 +43,7 @@ pub fn read_sketch(text: Str) -> Reading {
 
   var reader = Reader { rate: rate_in(all) }
   for i, phrase in all {
+    // The prover finds this first one by itself, but it shows why `finish` may be called.
     invariant reader.has_kept_every_part()
     invariant if reader.problems.is_empty() {
       every earlier in all[..i] { agrees(earlier, reader.rate, reader.budget) }
