@@ -5,6 +5,7 @@ import math { tau }
 import random { Rng }
 import ./drawing/probe { traces_at }
 import ./notation/reading { sketch_of }
+import ./notation/sketch { read_sketch }
 import ./signal/filter { Shape }
 import ./signal/routes { count_routes, find_routes }
 import ./signal/sweep { delay_range }
@@ -17,7 +18,7 @@ fn Way.summary(self) -> Text {
 }
 
 // The routes that reach the end of a phrase. A join also has those of each of its branches.
-type Stop { cursor: Size, ways: List<Way>, branches: List<List<Way>> }
+type Stop { start: Size, cursor: Size, ways: List<Way>, branches: List<List<Way>> }
 
 type Draft { rng: Rng, rate: Int, hertz: F64, text: Text = "", stops: List<Stop> = [] }
 
@@ -34,8 +35,9 @@ fn drafted(seed: u32) -> (Draft, List<Way>) {
 }
 
 fn Draft.write(edit self, phrase: Str, ways: [Way], branches: [List<Way>] = []) {
+  start = @text.size
   @text.add(phrase)
-  @stops.push(Stop { cursor: @text.size, ways, branches })
+  @stops.push(Stop { start, cursor: @text.size, ways, branches })
   @text.add(["\n", "\n\t ", " > ", "->", " # é: mute > join\n"][@rng.below(5)])
 }
 
@@ -159,6 +161,23 @@ test "branches that are plotted together have different colors" (seed: u32) {
     traces = traces_at(sketch, sketch.point_at(draft.text, stop.cursor))
     tints = traces.filter(trace => trace.role == :branch).map(trace => trace.tint)
     expect Set.of(tints).size == tints.size
+  }
+}
+
+test "wherever only spaces part a phrase from the next branch's name, that line is refused" (
+  seed: u32,
+) {
+  (draft, _) = drafted(seed)
+  for i, stop in draft.stops {
+    if draft.text[stop.cursor - 1] != ':' { continue }
+    (head, tail) = (draft.text[..draft.stops[i - 1].cursor], draft.text[stop.start..])
+    line = head.lines().size
+    for gap in [" ", "\t", "  \t "] {
+      text: Text = "{head}{gap}{tail}"
+      for typed in [text, text.upper_ascii()] {
+        expect read_sketch(typed) is :refused(problems) and problems[0].span.line == line
+      }
+    }
   }
 }
 
