@@ -175,7 +175,13 @@ test "wherever only spaces part a phrase from the next branch's name, that line 
     for gap in [" ", "\t", "  \t "] {
       text: Text = "{head}{gap}{tail}"
       for typed in [text, text.upper_ascii()] {
-        expect read_sketch(typed) is :refused(problems) and problems[0].span.line == line
+        // A name needs nothing after it, since its colon ends it.
+        if head.ends_with(":") {
+          expect read_sketch(typed) is :accepted(_)
+        } else {
+          expect read_sketch(typed) is :refused(problems)
+            and problems.filter(it => it.message.contains("“>”")).map(it => it.span.line) == [line]
+        }
       }
     }
   }

@@ -111,7 +111,16 @@ spec fn Reader.has_kept_every_part(self) -> Bool {
 fn Reader.add(edit self, phrase: Phrase) {
   claim if succeeds and (old self).has_kept_every_part() { @has_kept_every_part() }
 
-  match read_statement(phrase, @rate) {
+  statement = read_statement(phrase, @rate) catch problem {
+    // A name that's refused still begins its branch, so that its blocks and its join aren't blamed.
+    if phrase.is_name and not phrase.text.is_empty() {
+      @nesting.branch(@new_id(phrase), phrase.text) catch _ { fail problem }
+    }
+
+    fail problem
+  }
+
+  match statement {
     :rate(_) if @has_rate => fail phrase.problem("A sketch has just one rate.")
     :rate(_) => @has_rate = true
     :budget(_) if @budget is not none => fail phrase.problem("A sketch has just one budget.")

@@ -68,6 +68,29 @@ test "one mistake is blamed once" {
   expect problems("split\njoin") == ["2: A split needs a branch before its join, such as “aid:”."]
 }
 
+test "a name that begins like a block is the only mistake on its line" {
+  line = each(
+    "aid: lowpass 9 kHz leak:",
+    "a: INVERT b:",
+    "a: gain6dB b:",
+    "a: split low:",
+    "delay 4 ms:",
+    "notch2: gain 3 dB",
+    "split-band aid:",
+  )
+  expect problems("split\n{line}\njoin") == [
+    "2: This name begins like a block. A “>” or a line break may be missing, or else the branch needs another name.",
+  ]
+}
+
+test "other names may use the notation's words" {
+  text = "split\ndelay path: delay 1 ms\nlowpass:\nband 2:\nhigh gain:\ninvert:\nmuted 2:\njoin"
+  expect routes_in(text)
+    == ["delay path 16", "lowpass 0", "band 2 0", "high gain 0", "invert 0", "muted 2 0"]
+  expect routes_in("split > split-band: mute : 2 ms delay: join")
+    == ["split-band 0", "mute 0", "2 ms delay 0"]
+}
+
 test "a sketch that's too large is refused, and not cut short" {
   expect routes_in("split > a: b: join\n".repeat(10)).size == 1024
   expect problems("split > a: b: join\n".repeat(11))

@@ -1,8 +1,10 @@
 // What one phrase says, apart from the phrases round it.
 import ../signal/chain { Effect, suits }
 import ../signal/timing { Length, Rate }
+import ./amounts { tokens }
 import ./commands { Command, read_command }
 import ./phrases { Phrase }
+import ./words { Word }
 
 pub type Statement = rate(Rate) | budget(Length) | split | branch(Text) | join | block(Effect)
 
@@ -18,14 +20,7 @@ pub fn read_statement(phrase: Phrase, rate: Rate) -> Statement {
     typed_rate(phrase) == if result is :rate(given) { some(given) } else { none }
   }
 
-  if phrase.is_name {
-    if phrase.text.is_empty() {
-      fail phrase.problem("Put the branch's name before the colon.")
-    }
-
-    // Names that differ only in their spacing would look the same on the page.
-    return :branch(phrase.text.words().list().join(" "))
-  }
+  if phrase.is_name { return :branch(read_name(phrase)) }
 
   command = read_command(phrase)
   match command.word {
@@ -49,6 +44,25 @@ pub fn read_statement(phrase: Phrase, rate: Rate) -> Statement {
     :lowshelf => :block(command.filter(:lowshelf, rate))
     :highshelf => :block(command.filter(:highshelf, rate))
   }
+}
+
+fn read_name(phrase: Phrase) -> Text {
+  // Names that differ only in their spacing would look the same on the page.
+  name = phrase.text.words().list().join(" ")
+  if name.is_empty() {
+    fail phrase.problem("Put the branch's name before the colon.")
+  }
+
+  // With no ">" after it, a block runs into the next name, and would be quietly lost.
+  word = Word.from_name(tokens(Phrase { ..phrase, text: name })[0].text) else return name
+  stands_alone = word is :split | :join | :invert | :mute
+  if name.bytes.any(byte => byte.is_digit()) or (stands_alone and name.has(' ')) {
+    fail phrase.problem(
+      "This name begins like a block. A “>” or a line break may be missing, or else the branch needs another name."
+    )
+  }
+
+  name
 }
 
 // The rate that a phrase gives, which can be read before the sketch's rate is known.
