@@ -1,7 +1,16 @@
-import test_tabs { css, open_tab }
+import test_tabs { BrowserTab, css, open_tab }
 import ./steps { heading, open_with, write }
 
 with test_tabs
+
+const damage_notice = "That link is damaged, so its sketch can't be opened."
+
+// What follows the "#" of a link to the tab's sketch.
+fn copy_fragment(tab: BrowserTab) -> Text {
+  tab.click("Copy link")
+  link = tab.copied() else panic("nothing was copied")
+  link.cut('#').1 else panic("the link has no fragment")
+}
 
 test "each example opens at its output, with no question asked" {
   tab = open_tab("/")
@@ -30,9 +39,7 @@ test "someone's own sketch is replaced only if they agree, and can be brought ba
 
 test "a link carries the sketch to another browser, where a reload keeps later changes" {
   tab = open_with("gain 3 dB > mute # 耳?>>>")
-  tab.click("Copy link")
-  link = tab.copied() else ""
-  friend = open_tab("/#{link.cut('#').1 else ""}", browser: "friend")
+  friend = open_tab("/#{copy_fragment(tab)}", browser: "friend")
   expect friend.value("Sketch") == "gain 3 dB > mute # 耳?>>>"
   write(friend, "invert")
   friend.reload()
@@ -67,6 +74,25 @@ test "the cursor finds its block in a linked sketch that has carriage returns" {
 
 test "a damaged link changes nothing" {
   tab = open_tab("/#sketch=***")
-  expect tab.is_visible("That link is damaged, so its sketch can't be opened.")
+  expect tab.is_visible(damage_notice)
   expect tab.value("Sketch") == Example.open_fit.source
+}
+
+test "a link that has lost its last delay is damaged, and leaves the sketch and its history alone" {
+  text = "budget 6 ms\ndelay 4 ms\ngain 20 dB\ndelay 3 ms"
+  fragment = copy_fragment(open_with(text))
+  friend = open_tab("/#{fragment}", browser: "friend")
+  expect friend.value("Sketch") == text
+  expect friend.texts(css(".routes tbody tr")) == ["direct 64 + 48 = 112 7 ms 16 samples over"]
+  write(friend, "gain 3 dB")
+  friend.visit("/#{fragment[..fragment.size - 13]}")
+  expect friend.is_visible(damage_notice) and friend.count(css("dialog")) == 0
+  expect friend.value("Sketch") == "gain 3 dB"
+  friend.click("Undo")
+  expect friend.value("Sketch") == text
+}
+
+test "a link from before they were checked still opens" {
+  (fragment, text) = each(("sketch=bXV0ZQ", "mute"), ("sketch=", ""))
+  expect open_tab("/#{fragment}").value("Sketch") == text
 }
