@@ -1,10 +1,10 @@
-// Opening an example or a link, and making a link. A link holds the whole sketch after its "#".
+// Opening an example or a link, and making a link.
 import browser
-import codec
 import router
 import widgets/dialog
 import widgets/toasts
 import ./examples { Example }
+import ./links { fragment_for, read_fragment }
 import ./pad
 
 live has_own_work = not pad.text.is_blank() and Example.all.all(it => it.source != pad.text)
@@ -26,13 +26,11 @@ pub action open_sketch(text: Text) {
 task open_links {
   restart on router.fragment()
 
-  fragment = router.fragment()
-  packed = fragment.strip_prefix("sketch=") else return
-  if codec.from_base64(packed) is some(bytes) and bytes.utf8() is some(text) {
+  match read_fragment(router.fragment()) {
     // The field has no carriage returns, and its offsets have to match ours.
-    open_sketch(text.replace("\r", ""))
-  } else {
-    toasts.show("That link is damaged, so its sketch can't be opened.", kind: :error)
+    :sketch(text) => open_sketch(text.replace("\r", ""))
+    :damaged => toasts.show("That link is damaged, so its sketch can't be opened.", kind: :error)
+    :unrelated => return
   }
 
   // Otherwise a reload would offer the link again, over any changes that have been made since.
@@ -42,7 +40,7 @@ task open_links {
 pub action copy_link() {
   skip if running
 
-  link: Text = "{window.origin}{router.url.cut('#').0}#sketch={codec.base64_url(pad.text)}"
+  link: Text = "{window.origin}{router.url.cut('#').0}#{fragment_for(pad.text)}"
   if await Clipboard.write(link) {
     toasts.show("Copied a link that holds this sketch.", kind: :success)
   } else {

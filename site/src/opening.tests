@@ -1,3 +1,4 @@
+import codec
 import test_tabs { BrowserTab, css, open_tab }
 import ./steps { heading, open_with, write }
 
