@@ -97,3 +97,13 @@ test "a link from before they were checked still opens" {
   (fragment, text) = each(("sketch=bXV0ZQ", "mute"), ("sketch=", ""))
   expect open_tab("/#{fragment}").value("Sketch") == text
 }
+
+test "a link is damaged too by a character that means something in an address" {
+  tab = open_with("gain 3 dB > mute")
+  fragment = copy_fragment(tab)
+  write(tab, "invert")
+  at = fragment.size - 4
+  tab.visit("/#{fragment[..at]}{each("%", "#", "?", " ", "é")}{fragment[at + 1..]}")
+  expect tab.is_visible(damage_notice) and tab.count(css("dialog")) == 0
+  expect tab.value("Sketch") == "invert"
+}
