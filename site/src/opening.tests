@@ -66,6 +66,29 @@ test "the question warns that another tab can end the chance to undo" {
   expect linked.is_disabled("Undo")
 }
 
+test "a sketch that a link replaced in another tab is one Undo away" {
+  first = open_with("gain 3 dB")
+  linked = open_tab("/#{fragment_for("mute")}")
+  linked.click("Replace")
+  expect first.value("Sketch") == "mute" and first.is_enabled("Undo")
+  first.click("Undo")
+  expect first.value("Sketch") == "gain 3 dB" and linked.value("Sketch") == "gain 3 dB"
+}
+
+test "the tab that replaced a sketch can bring it back after an edit in another" {
+  first = open_with("gain 3 dB")
+  linked = open_tab("/#{fragment_for("mute")}")
+  linked.click("Replace")
+  first.type("Sketch", "invert")
+  for (button, text) in [
+    ("Undo", "mute"), ("Undo", "gain 3 dB"), ("Redo", "mute"), ("Redo", "invert"),
+  ] {
+    expect linked.is_enabled(button)
+    linked.click(button)
+    expect first.value("Sketch") == text and linked.value("Sketch") == text
+  }
+}
+
 test "the cursor finds its block in a linked sketch that has carriage returns" {
   tab = open_tab("/#sketch={codec.base64_url("mute{"\r\n".repeat(9)}invert\r\ngain 1 dB")}")
   tab.press_in("Sketch", "ctrl+end")
