@@ -1,4 +1,6 @@
-import test_tabs { css, open_tab, wait }
+import random
+import test_tabs { BrowserTab, css, open_tab, wait }
+import ./links { fragment_for }
 import ./steps { heading, open_with, write }
 
 with test_tabs
@@ -49,4 +51,83 @@ test "two tabs share the sketch, and one can't undo the other's work" {
   write(first, "gain 1 dB")
   wait(2s)
   expect first.value("Sketch") == "gain 1 dB" and second.value("Sketch") == "gain 1 dB"
+}
+
+// A plain model of one tab's history: each text that it can reach, and which of them it shows.
+type Trail { texts: List<Text>, at: Int = 0 }
+
+fn Trail.show(edit self, text: Str, is_same_burst: Bool) {
+  if not is_same_burst or @at == 0 { @at += 1 }
+  @texts = @texts[..@at] + [text]
+}
+
+type Move = type_over | slide | open_link | undo | redo | pause | reload
+
+// `typist` is the tab whose burst of typing or sliding is going on.
+type Session { tabs: List<BrowserTab>, trails: List<Trail>, typist: Int? = none }
+
+// Makes a move both on the page and in the model. Any new text is a gain of so many decibels.
+fn Session.make(edit self, move: Move, active: Int, decibels: Int) {
+  tab = @tabs[active]
+  var wanted: Text = "gain {decibels} dB"
+  match move {
+    :type_over => write(tab, wanted)
+    :slide => tab.type("gain in dB", "{80 + 2 * decibels}")
+    :open_link => {
+      tab.visit("/#{fragment_for(wanted)}")
+      tab.click("Replace")
+    }
+    :undo | :redo => {
+      edit trail = @trails[active]
+      (button, to) = if move == :undo { ("Undo", trail.at - 1) } else { ("Redo", trail.at + 1) }
+      expect tab.is_enabled(button) == (0 <= to < trail.texts.size)
+      wanted = trail.texts.get(to) else return
+      trail.at = to
+      tab.click(button)
+    }
+    :pause => {
+      wait(1s)
+      @typist = none
+      return
+    }
+    :reload => {
+      tab.reload()
+      @trails[active] = Trail { texts: [@trails[active].texts[@trails[active].at]] }
+      if @typist == active { @typist = none }
+      return
+    }
+  }
+
+  is_typing = move is :type_over | :slide
+  for i in 0..@tabs.size {
+    if i == active and move is :undo | :redo { continue }
+    @trails[i].show(wanted, is_typing and @typist == active)
+  }
+
+  @typist = if is_typing { active } else { none }
+  for other in @tabs { expect other.value("Sketch") == wanted }
+}
+
+test "whatever three tabs do, each can undo every step since it was loaded" {
+  set_time_limit(120s)
+  var rng = random.new(each(1, 2, 3))
+  open_with("gain 0 dB").close()
+  var session = Session {
+    tabs: [open_tab("/"), open_tab("/"), open_tab("/")],
+    trails: List.filled(3, Trail { texts: ["gain 0 dB"] }),
+  }
+
+  var moves: List<Move> = [:reload], active = 0
+  for _ in 0..3 {
+    moves.extend([:type_over, :type_over, :slide, :slide, :open_link, :undo, :undo, :redo, :pause])
+  }
+
+  rng.shuffle(edit moves)
+  for i, move in moves {
+    if rng.chance(0.4) { active = rng.below(3) }
+    session.make(move, active, i + 1)
+  }
+
+  active = rng.below(3)
+  for _ in 0..=session.trails[active].at { session.make(:undo, active, 0) }
 }
