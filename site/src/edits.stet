@@ -1,19 +1,42 @@
 // Undo and redo for the text. The browser's own would forget everything when a slider is moved.
 import extra/undo
 
-// `settled` is the text as the last step left it. Any change since then is a step in progress.
-pub type Edits { settled: Text, history: undo.History<Text> }
+// A text from another tab. All those of one burst of typing or sliding have the same `step`.
+pub data Arrival { text: Text, step: Int }
 
-pub fn Edits.new(text: Str) -> Edits { Edits { settled: text, history: undo.History<Text>.new() } }
+// `settled` is the text as the last step left it. Two steps may be in progress since then: another
+// tab's, which has got as far as `arrived`, and after that this tab's own.
+pub type Edits { settled: Text, arrived: Arrival? = none, history: undo.History<Text> }
 
-// Ends the step that's in progress, if there is one.
+pub fn Edits.new(text: Str) -> Edits {
+  // With a limit, enough work in another tab would push this tab's steps out.
+  Edits { settled: text, history: undo.History<Text>.new(max_steps: Size.max_items()) }
+}
+
+// Ends the steps that are in progress, if there are any.
 pub fn Edits.settle(edit self, text: Str) {
+  if @arrived.take() is some(arrival) { @record(arrival.text) }
+  @record(text)
+}
+
+fn Edits.record(edit self, text: Str) {
   if text != @settled { @history.record(replace(edit @settled, text)) }
 }
 
-pub fn Edits.can_undo(self, text: Str) -> Bool { text != @settled or @history.can_undo() }
+// Notes that another tab's text is taking the place of this one.
+pub fn Edits.follow(edit self, text: Str, take arrival: Arrival) {
+  is_same_burst = @arrived is some(last) and last.step == arrival.step and last.text == text
+  if not is_same_burst { @settle(text) }
+  @arrived = arrival
+}
 
-pub fn Edits.can_redo(self, text: Str) -> Bool { text == @settled and @history.can_redo() }
+fn Edits.is_settled(self, text: Str) -> Bool {
+  text == @settled and (@arrived?.text else text) == text
+}
+
+pub fn Edits.can_undo(self, text: Str) -> Bool { not @is_settled(text) or @history.can_undo() }
+
+pub fn Edits.can_redo(self, text: Str) -> Bool { @is_settled(text) and @history.can_redo() }
 
 pub type Direction = undo | redo
 

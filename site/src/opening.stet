@@ -14,7 +14,7 @@ pub action open_sketch(text: Text) {
 
   if text == pad.text { return }
   if @has_own_work {
-    detail = "This browser keeps one sketch. Undo can bring yours back until you leave this tab or edit in another. A copied link keeps it for good."
+    detail = "This browser keeps one sketch for all its tabs. Undo can bring yours back in any tab that shows it now, until that tab is closed or reloaded. A copied link keeps it for good."
     if not await dialog.confirm("Replace your sketch?", detail: detail, accept: "Replace") {
       return
     }

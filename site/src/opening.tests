@@ -56,14 +56,17 @@ test "a link asks before it replaces a saved sketch" {
   expect linked.value("Sketch") == "gain 3 dB"
 }
 
-test "the question warns that another tab can end the chance to undo" {
+test "the question warns that a reload ends that tab's chance to undo" {
   first = open_with("gain 3 dB")
   linked = open_tab("/#sketch={codec.base64_url("mute")}")
-  expect linked.has_text(css("dialog"), "until you leave this tab or edit in another")
+  expect linked.has_text(
+    css("dialog"),
+    "in any tab that shows it now, until that tab is closed or reloaded",
+  )
   linked.click("Replace")
   expect not linked.is_disabled("Undo")
-  write(first, "invert")
-  expect linked.is_disabled("Undo")
+  linked.reload()
+  expect linked.is_disabled("Undo") and first.is_enabled("Undo")
 }
 
 test "a sketch that a link replaced in another tab is one Undo away" {

@@ -1,7 +1,7 @@
 // The text that's being edited, the cursor, and the sketch that they stand for.
 import storage
 import extra/code_view
-import ./edits { Direction, Edits, end_of_change }
+import ./edits { Arrival, Direction, Edits, end_of_change }
 import ./examples { Example }
 import ./notation/knobs { command_at, turned }
 import ./notation/phrases { Problem }
@@ -11,6 +11,10 @@ import ./notation/words { Slot }
 const first_sketch: Text = Example.open_fit.source
 
 live saved = storage.slot("sketch", first_sketch, on.outside_change: follow_other_tab())
+
+// A tab counts each step as it begins to save it, so that the others can tell its steps apart.
+live steps_begun = storage.slot("steps", 0, shows_notice: false)
+var is_mid_step = false
 
 pub var text: Text = @saved.value
 pub var cursor: Size = @text.size
@@ -57,30 +61,46 @@ task remember_what_was_drawn {
 task save_and_settle {
   restart on @text
 
-  if @text != @saved.value { @saved.set(@text) }
+  save()
 
   // A burst of typing or of sliding is undone as one step.
   await sleep(700ms)
-  @edits.settle(@text)
+  end_step()
 }
 
-// The history starts over, or Undo would erase the other tab's work.
+fn save() {
+  if @text == @saved.value { return }
+  if not @is_mid_step { @steps_begun.change(count => count += 1) }
+  @is_mid_step = true
+  @saved.set(@text)
+}
+
+fn end_step() {
+  save()
+  @edits.settle(@text)
+  @is_mid_step = false
+}
+
 fn follow_other_tab() {
+  @steps_begun.read_again()
+  @edits.follow(@text, Arrival { text: @saved.value, step: @steps_begun.value })
+  @is_mid_step = false
   @text = @saved.value
   @cursor = @text.size
-  @edits = Edits(@text)
 }
 
 pub fn replace_text(text: Str) {
-  @edits.settle(@text)
+  end_step()
   (@text, @cursor) = (text, text.size)
-  @edits.settle(@text)
+  end_step()
 }
 
 pub fn step(direction: Direction) {
+  end_step()
   restored = @edits.step(direction, @text)
   if restored != @text {
     (@cursor, @text) = (end_of_change(@text, restored), restored)
+    end_step()
   }
 }
 

@@ -43,14 +43,35 @@ test "undoing puts the cursor back where the change was" {
   expect tab.value("Sketch") == "mute#\ninvert"
 }
 
-test "two tabs share the sketch, and one can't undo the other's work" {
+test "two tabs share the sketch, and each one's typing is a step of its own" {
   first = open_with("mute")
   second = open_tab("/")
   write(second, "invert")
-  expect first.value("Sketch") == "invert" and first.is_disabled("Undo")
+  expect first.value("Sketch") == "invert"
   write(first, "gain 1 dB")
   wait(2s)
   expect first.value("Sketch") == "gain 1 dB" and second.value("Sketch") == "gain 1 dB"
+  for earlier in ["invert", "mute", first_sketch] {
+    first.click("Undo")
+    expect first.value("Sketch") == earlier and second.value("Sketch") == earlier
+  }
+}
+
+test "a long burst is one step in a hidden tab too, and a pause begins the next" {
+  first = open_with("mute #")
+  second = open_tab("/")
+  first.hide()
+  second.press_in("Sketch", "ctrl+end")
+  for (key, gap) in [("a", 400ms), ("b", 400ms), ("c", 400ms), ("d", 1s), ("e", 400ms), ("f", 0s)] {
+    second.press(key)
+    wait(gap)
+  }
+
+  first.show()
+  for earlier in ["mute #abcd", "mute #"] {
+    first.click("Undo")
+    expect first.value("Sketch") == earlier
+  }
 }
 
 // A plain model of one tab's history: each text that it can reach, and which of them it shows.
