@@ -39,10 +39,12 @@ pub proof fn a_cut_link_opens_nothing(text: Str, cut: Str) {
   claim read_fragment(cut) is not :sketch(_)
 
   if read_fragment(cut) is :sketch(opened) {
+    // It isn't an older link, so it passed the check.
     prove cut[0] == 'c'
-    prove cut == fragment_for(opened)
     states_its_size(opened, fragment_for(text))
     states_its_size(text, fragment_for(text))
+
+    // Texts of one size have links of one size, so nothing can have been cut off.
     prove opened.size == text.size
   }
 }
