@@ -187,6 +187,36 @@ test "wherever only spaces part a phrase from the next branch's name, that line 
   }
 }
 
+// Puts a tolerance and some targets between the draft's phrases. Also returns where each stop is
+// now.
+fn Draft.with_prescription(edit self) -> (Text, List<Size>) {
+  var text = "", cursors = List<Size>(), copied = 0, added = 0
+  for stop in copy @stops {
+    text.add(@text[copied..stop.start])
+    while added <= 32 and @rng.chance(0.3) {
+      text.add(if added == 0 { "tolerance 2 dB" } else { "target {4000 - 99 * added} 3 dB" })
+      text.add([" > ", "\n"][@rng.below(2)])
+      added += 1
+    }
+
+    text.add(@text[stop.start..stop.cursor])
+    cursors.push(text.size)
+    copied = stop.cursor
+  }
+
+  (text + @text[copied..], cursors)
+}
+
+test "wherever a prescription is written, it changes no point's signal and no route" (seed: u32) {
+  var draft = drafted(seed).0
+  (text, cursors) = draft.with_prescription()
+  (plain, prescribed) = (sketch_of(draft.text), sketch_of(text))
+  expect prescribed.stages == plain.stages and prescribed.rate == plain.rate
+  for i, stop in draft.stops {
+    expect prescribed.point_at(text, cursors[i]) == plain.point_at(draft.text, stop.cursor)
+  }
+}
+
 test "the drafts have wide joins, deep splits and many routes" {
   drafts = List.filled_by(50, seed => drafted(u32(seed)))
   expect drafts.count(((draft, _)) => draft.stops.any(stop => stop.branches.size == 4)) >= 10

@@ -2,6 +2,7 @@
 import ../figures
 import ../signal/chain { Effect }
 import ../signal/filter { Decibels, Filter, Order, Quality, Shape, Slope, Tuning }
+import ../signal/prescription { Target, Tolerance, lowest_target }
 import ../signal/timing { Length, Rate, Samples, Ticks, half_rate, time_places }
 import ./amounts { Amount, amounts, tokens }
 import ./phrases { Phrase, Problem, Span }
@@ -96,11 +97,27 @@ pub fn Command.filter(self, shape: Shape, rate: Rate) -> Effect {
   tuned = Filter(tuning, rate) catch reason {
     fail frequency.problem(match reason {
       :too_low => "A filter is tuned to 1 Hz or more."
-      :beyond_half_rate => "Refused: {figures.exact_hertz(tuning.hertz)} is beyond {figures.hertz(half_rate(rate))}, which is half the sample rate."
+      :beyond_half_rate => beyond_half(rate, tuning.hertz)
     })
   }
 
   :filter(tuned)
+}
+
+pub fn Command.target(self, rate: Rate) -> Target {
+  (pitch, gain) = (@needed(:size), @needed(:height))
+  if not (pitch.number >= lowest_target) { fail pitch.problem("A target is at 100 Hz or more.") }
+  if pitch.number > half_rate(rate) { fail pitch.problem(beyond_half(rate, pitch.number)) }
+  Target { hertz: pitch.number, decibels: decibels(gain) }
+}
+
+pub fn Command.tolerance(self) -> Tolerance {
+  amount = @needed(:size)
+  Tolerance.of(amount.number) else fail amount.problem("A tolerance is from 0.1 dB to 40 dB.")
+}
+
+fn beyond_half(rate: Rate, hertz: F64) -> Text {
+  "Refused: {figures.exact_hertz(hertz)} is beyond {figures.hertz(half_rate(rate))}, which is half the sample rate."
 }
 
 fn slope(amount: Amount) -> Slope {

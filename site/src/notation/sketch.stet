@@ -1,6 +1,7 @@
 // Reads a whole sketch, or says all that's wrong with it.
 import ../signal/chain { Block, Id, Stage, runs_at }
 import ../signal/points { parts_with, sounds_like, upstream }
+import ../signal/prescription { Clash, Prescription }
 import ../signal/routes { count_routes, longest_name, most_bytes_of_names, most_routes }
 import ../signal/timing { Length, Rate, highest_rate }
 import ./nesting { Misplaced, Nesting }
@@ -16,6 +17,7 @@ pub const most_phrases = 400
 pub type Sketch {
   pub readonly rate: Rate,
   pub readonly budget: Length?,
+  pub readonly prescription: Prescription,
   pub readonly stages: List<Stage>,
   pub readonly spans: List<Span>,
 }
@@ -58,6 +60,7 @@ pub fn read_sketch(text: Str) -> Reading {
       reader.problems.push(match failure {
         Problem(problem) => problem
         Misplaced(reason) => phrase.problem(reason.message)
+        Clash(reason) => phrase.problem(reason.message)
       })
     }
   }
@@ -97,6 +100,7 @@ type Reader {
   rate: Rate,
   has_rate: Bool = false,
   budget: Length? = none,
+  prescription: Prescription = Prescription(),
   nesting: Nesting = Nesting(),
   spans: List<Span> = [],
   problems: List<Problem> = [],
@@ -125,6 +129,8 @@ fn Reader.add(edit self, phrase: Phrase) {
     :rate(_) => @has_rate = true
     :budget(_) if @budget is not none => fail phrase.problem("A sketch has just one budget.")
     :budget(length) => @budget = length
+    :target(target) => @prescription.add(target)
+    :tolerance(tolerance) => @prescription.set_tolerance(tolerance)
     :split => @nesting.split(@new_id(phrase))
     :branch(name) => @nesting.branch(@new_id(phrase), name)
     :join => @nesting.join(@new_id(phrase))
@@ -153,7 +159,13 @@ fn Reader.finish(edit self) -> Reading {
     return :refused(@problems.sorted_by(problem => problem.span.start))
   }
 
-  :accepted(Sketch { rate: @rate, budget: @budget, stages: @nesting.stages, spans: @spans })
+  :accepted(Sketch {
+    rate: @rate,
+    budget: @budget,
+    prescription: @prescription,
+    stages: @nesting.stages,
+    spans: @spans,
+  })
 }
 
 fn why_unlistable(stages: [Stage]) -> Text? {

@@ -77,6 +77,8 @@ test "a name that begins like a block is the only mistake on its line" {
     "delay 4 ms:",
     "notch2: gain 3 dB",
     "split-band aid:",
+    "aid: target 1k 6 dB leak:",
+    "tolerance 2:",
   )
   expect problems("split\n{line}\njoin") == [
     "2: This name begins like a block. A “>” or a line break may be missing, or else the branch needs another name.",
@@ -87,8 +89,50 @@ test "other names may use the notation's words" {
   text = "split\ndelay path: delay 1 ms\nlowpass:\nband 2:\nhigh gain:\ninvert:\nmuted 2:\njoin"
   expect routes_in(text)
     == ["delay path 16", "lowpass 0", "band 2 0", "high gain 0", "invert 0", "muted 2 0"]
+  expect routes_in("split\ntarget: gain 6 dB\njoin\ntarget 1k 6 dB") == ["target 0"]
   expect routes_in("split > split-band: mute : 2 ms delay: join")
     == ["split-band 0", "mute 0", "2 ms delay 0"]
+}
+
+test "targets are kept by rising pitch, wherever they stand" {
+  text = "target 4k 1 dB > split > target 500 2 dB > a: tolerance 3 dB > target 1k 3 dB > join"
+  wanted = sketch_of(text).prescription
+  expect wanted.targets.map(it => (it.hertz, it.decibels))
+    == [(500.0, 2.0), (1000.0, 3.0), (4000.0, 1.0)]
+  expect wanted.tolerance() == 3.0 and sketch_of("").prescription.tolerance() == 5.0
+  expect routes_in(text) == ["a 0"]
+}
+
+test "a mistake in a prescription is refused at its line" {
+  (text, problem) = each(
+    (
+      "target 8000.1 Hz 0 dB",
+      "1: Refused: 8.0001 kHz is beyond 8 kHz, which is half the sample rate.",
+    ),
+    ("target 99 Hz 0 dB", "1: A target is at 100 Hz or more."),
+    ("target 1 kHz", "1: This target is unfinished. Try “target 2 kHz 22 dB”."),
+    ("target 1k 3 dB q 2", "1: “target” takes no q. Try “target 2 kHz 22 dB”."),
+    ("target 1k 3 dB\ntarget 1000 Hz 3 dB", "2: There's already a target at this pitch."),
+    ("target 1.001k 3 dB\ntarget 1001 4 dB", "2: There's already a target at this pitch."),
+    ("tolerance 0 dB", "1: A tolerance is from 0.1 dB to 40 dB."),
+    ("tolerance 3", "1: 3 needs a unit that fits. Try “tolerance 3 dB”."),
+    ("tolerance 3 dB\ntolerance 3 dB", "2: A sketch has just one tolerance."),
+  )
+  expect problems(text) == [problem]
+}
+
+test "a sketch has up to 32 targets" {
+  lines: List<Text> = List.filled_by(33, i => "target {4000 - 100 * i} 0 dB\n")
+  expect sketch_of(lines[..32].join("")).prescription.targets.size == 32
+  expect problems(lines.join("")) == ["33: A sketch has at most 32 targets."]
+}
+
+test "a target may reach half the rate, wherever that's typed" {
+  expect problems("target 16 kHz 0 dB\nrate 32 kHz") == []
+  expect problems("lowpass 7 kHz\ntarget 8 kHz 0 dB\nrate 12 kHz") == [
+    "1: Refused: 7 kHz is beyond 6 kHz, which is half the sample rate.",
+    "2: Refused: 8 kHz is beyond 6 kHz, which is half the sample rate.",
+  ]
 }
 
 test "a sketch that's too large is refused, and not cut short" {
@@ -125,7 +169,7 @@ test "an accepted sketch's routes have at most a megabyte of names, and short na
 
 const pieces = [
   "split\n", "join\n", "a:", "b:", ":", "delay ", "lowpass ", "rate ", "9", "-", ".", "k", "ms",
-  " q ", "é", "#", ">", "\n",
+  " q ", "target 1k ", "tolerance ", "dB", "é", "#", ">", "\n",
 ]
 
 test "any jumble of the notation is read or refused, with spans that are in the text" (

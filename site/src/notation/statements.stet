@@ -1,12 +1,21 @@
 // What one phrase says, apart from the phrases round it.
 import ../signal/chain { Effect, suits }
+import ../signal/prescription { Target, Tolerance }
 import ../signal/timing { Length, Rate }
 import ./amounts { tokens }
 import ./commands { Command, read_command }
 import ./phrases { Phrase }
 import ./words { Word }
 
-pub type Statement = rate(Rate) | budget(Length) | split | branch(Text) | join | block(Effect)
+pub type Statement =
+  | rate(Rate)
+  | budget(Length)
+  | target(Target)
+  | tolerance(Tolerance)
+  | split
+  | branch(Text)
+  | join
+  | block(Effect)
 
 pub fn read_statement(phrase: Phrase, rate: Rate) -> Statement {
   // However a filter is written, it isn't let through if it's tuned beyond half this rate.
@@ -26,6 +35,8 @@ pub fn read_statement(phrase: Phrase, rate: Rate) -> Statement {
   match command.word {
     :rate => :rate(command.rate())
     :budget => :budget(command.length())
+    :target => :target(command.target(rate))
+    :tolerance => :tolerance(command.tolerance())
     :split => :split
     :join => :join
     :gain => :block(command.gain())
@@ -73,13 +84,18 @@ pub fn typed_rate(phrase: Phrase) -> Rate? {
   command.rate() catch _ { return none }
 }
 
-// No filter is retuned to make it fit, and no delay, budget or rate is altered or passed over.
+// No filter is retuned to make it fit, and no delay, budget, rate, target or tolerance is altered
+// or passed over.
 pub spec fn is_as_typed(statement: Statement, command: Command) -> Bool {
   number = command.amounts.get(:size)?.number
   match statement {
     :rate(rate) => command.word == :rate and number?.to_int() == rate
     :budget(length) =>
       command.word == :budget and command.length() returns typed and length == typed
+    :target(target) => command.word == :target
+      and number == target.hertz
+      and command.amounts.get(:height)?.number == target.decibels
+    :tolerance(tolerance) => command.word == :tolerance and number == tolerance
     :block(:delay(_, length)) =>
       command.word == :delay and command.length() returns typed and length == typed
     :block(:filter(tuned)) =>

@@ -28,6 +28,9 @@ test "no phrase can pass for the start of a name, however it's spaced" (word: Wo
 test "amounts reach their places" {
   expect said("Rate 44.1k") == :rate(44_100)
   expect said("budget 6.1 ms") == :budget(nanoseconds(6_100_000))
+  expect said(each("target 2.5k -3 dB", "TARGET -3dB 2500Hz", "target 2500 -3 dB"))
+    == :target(Target { hertz: 2500.0, decibels: -3.0 })
+  expect said("tolerance 2.5 dB") == :tolerance(2.5)
   expect said("gain -6 dB") == :block(:gain(-6.0))
   expect said("gain -1x") == :block(:scale(-1.0))
   expect said("delay 0.1 ms") == :block(:delay(2, nanoseconds(100_000)))
@@ -122,6 +125,9 @@ test "each range includes its ends, and nothing past them" {
     ("delay _ ms", "0 10000", "-0.000001 10000.000001"),
     ("budget _ samples", "0 1920000", "-1 1920001 0.5"),
     ("lowpass _", "1 8000", "0.999 8000.001"),
+    ("target _ Hz 0 dB", "100 8000", "99.999 8000.001"),
+    ("target 1k _ dB", "-120 120", "-120.01 120.01"),
+    ("tolerance _ dB", "0.1 40", "0.099 40.01 -3"),
     ("lowpass 1k q _", "0.1 100", "0.099 100.01"),
     ("lowpass 1k order _", "1 8", "0 9 2.5"),
     ("lowpass 1k lr_", "2 8", "0 10 7 4.5"),

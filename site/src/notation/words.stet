@@ -4,6 +4,8 @@ import ./amounts { Measure }
 pub table Word | example: Str             | meaning: Str {
   rate         | "rate 16 kHz"            | "The sample rate, which is 16 kHz if none is given."
   budget       | "budget 6 ms"            | "The most delay that a route may add, in ms or samples."
+  target       | "target 2 kHz 22 dB"     | "Asks for that gain at the output, over the third of an octave round that pitch."
+  tolerance    | "tolerance 3 dB"         | "How far each target may be missed by, which is 5 dB if none is given."
   split        | "split"                  | "Sends the signal down each branch that follows. A branch begins with its name, as in “leak:”."
   join         | "join"                   | "Adds the branches together, with their phase."
   gain         | "gain 12 dB"             | "Makes it stronger or weaker. A factor works too, as in “gain 0.5x”."
@@ -27,6 +29,10 @@ pub table slot_for(word: Word, measure: Measure) -> Slot? {
   :budget or :delay                   | :milliseconds or :samples => :size
   :gain                               | :decibels or :factor      => :size
   :rate                               | :hertz                    => :size
+  :target | :hertz => :size
+  :target | :decibels => :height
+  :tolerance | :decibels => :size
+  :target or :tolerance | _ => none
   :rate or :budget or :split or :join | _                         => none
   :gain or :invert or :mute or :delay | _                         => none
   _                                   | :hertz                    => :size
