@@ -4,6 +4,7 @@
 import math { tau }
 import random { Rng }
 import ./drawing/probe { traces_at }
+import ./notation/phrases { phrases }
 import ./notation/reading { sketch_of }
 import ./notation/sketch { read_sketch }
 import ./signal/filter { Shape }
@@ -214,6 +215,10 @@ test "wherever a prescription is written, it changes no point's signal and no ro
   expect prescribed.stages == plain.stages and prescribed.rate == plain.rate
   for i, stop in draft.stops {
     expect prescribed.point_at(text, cursors[i]) == plain.point_at(draft.text, stop.cursor)
+  }
+
+  for phrase in phrases(text).filter(it => it.text.starts_with("t")) {
+    expect prescribed.point_at(text, phrase.span.end) == plain.output()
   }
 }
 

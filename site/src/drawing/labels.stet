@@ -3,6 +3,7 @@ import ../figures
 import ../notation/sketch { Point, Sketch }
 import ../signal/chain { Effect, Id, Stage }
 import ../signal/filter { Tuning }
+import ../signal/prescription { Prescription }
 import ../signal/timing { Rate }
 
 pub fn title(effect: Effect) -> Text {
@@ -49,6 +50,8 @@ fn filter_settings(tuning: Tuning) -> List<Text> {
 }
 
 pub fn point_name(sketch: Sketch, point: Point) -> Text {
+  // With no blocks, the input is the output too, and that's what a prescription is about.
+  if sketch.stages.is_empty() and sketch.prescription != Prescription() { return "at the output" }
   :after(id) = point else return "at the input"
   if point == sketch.output() { return "at the output" }
   name_in(sketch.stages, id, []) else panic("the point is from another sketch")

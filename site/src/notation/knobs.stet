@@ -1,9 +1,12 @@
 // A knob turns one amount in the text, by writing another in its place.
 import ../figures
+import ../signal/prescription { lowest_target }
 import ../signal/timing { Rate, half_rate }
 import ./amounts { Amount, Measure }
 import ./commands { Command, read_command }
 import ./phrases { phrases, span_at }
+import ./sketch { Sketch }
+import ./words { Word }
 
 pub fn command_at(text: Str, cursor: Size) -> Command? {
   all = phrases(text)
@@ -12,8 +15,17 @@ pub fn command_at(text: Str, cursor: Size) -> Command? {
   read_command(phrase) catch _ { return none }
 }
 
-// The numbers that a knob can stop at, in rising order.
-pub fn stops(measure: Measure, rate: Rate) -> List<F64> {
+// The numbers that a knob can stop at, in rising order. None of them makes a mistake, which would
+// take the knob away in the middle of a drag.
+pub fn stops(word: Word, amount: Amount, sketch: Sketch) -> List<F64> {
+  if word == :tolerance { return List.filled_by(400, i => F64(i + 1) / 10.0) }
+  usual = usual_stops(amount.measure, sketch.rate)
+  if word != :target or amount.measure != :hertz { return usual }
+  taken = sketch.prescription.targets.map(it => it.hertz).filter(hertz => hertz != amount.number)
+  usual.filter(hertz => hertz >= lowest_target and not taken.has(hertz))
+}
+
+fn usual_stops(measure: Measure, rate: Rate) -> List<F64> {
   match measure {
     :hertz => List
       .filled_by(300, i => figures.three_digits(1000.0 * (F64(i - 136) / 24.0).exp2()))

@@ -1,3 +1,4 @@
+import ./reading { sketch_of }
 import ./sketch { read_sketch }
 
 test "every stop of every knob gives a sketch that's accepted, with the knob at that stop" {
@@ -9,11 +10,13 @@ test "every stop of every knob gives a sketch that's accepted, with the knob at 
     "budget 3 samples",
     "lowpass 1k lr4",
     "allpass 1k order 1",
+    "target 500 3 dB > target 102 0 dB > target 2.06k 0 dB > target 1k 6 dB",
+    "tolerance 3 dB",
   )
   text: Text = "rate {rate} # é\n{phrase}"
   command = command_at(text, text.size) else panic("there's no command")
   for slot, amount in command.amounts {
-    numbers = stops(amount.measure, rate)
+    numbers = stops(command.word, amount, sketch_of(text))
     for i, number in numbers {
       (changed, cursor) = turned(text, amount, number)
       expect read_sketch(changed) is :accepted(_)

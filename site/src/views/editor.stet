@@ -98,6 +98,6 @@ pub view Editor() {
         </li>
       }
     </ul>
-    if pad.problems.is_empty() and pad.sketch is some(sketch) { <Tuner rate={sketch.rate}/> }
+    if pad.problems.is_empty() and pad.sketch is some(sketch) { <Tuner sketch={sketch}/> }
   </section>
 }

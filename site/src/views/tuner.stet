@@ -1,15 +1,16 @@
 // Says what the phrase at the cursor does, and gives each of its amounts a slider.
 import ../notation/amounts { Amount }
 import ../notation/knobs { command_at, nearest_stop, stops, written }
+import ../notation/sketch { Sketch }
+import ../notation/words { Word }
 import ../pad
-import ../signal/timing { Rate }
 
-pub view Tuner(rate: Rate) {
+pub view Tuner(sketch: Sketch) {
   <div class="tuner">
     if command_at(pad.text, pad.cursor) is some(command) {
       <p><b>"{command.word.name} "</b>{command.word.meaning}</p>
       for slot, amount in command.amounts if command.word != :rate {
-        <Knob amount={amount} rate={rate} on.turn={pad.turn(slot, value)}/>
+        <Knob word={command.word} amount={amount} sketch={sketch} on.turn={pad.turn(slot, value)}/>
       }
     }
     <p class="hint">
@@ -22,15 +23,16 @@ pub view Tuner(rate: Rate) {
   </div>
 }
 
-view Knob(amount: Amount, rate: Rate, on.turn: F64) {
-  live numbers = stops(amount.measure, rate)
+view Knob(word: Word, amount: Amount, sketch: Sketch, on.turn: F64) {
+  live numbers = stops(word, amount, sketch)
+  live label = if word == :tolerance { word.name } else { amount.measure.noun }
   live shown = written(amount.measure, amount.number)
 
   <div class="knob">
-    <span class="muted">{amount.measure.noun}</span>
+    <span class="muted">{@label}</span>
     <input
       type="range"
-      aria-label={amount.measure.noun}
+      aria-label={@label}
       aria-valuetext={@shown}
       min="0"
       max={@numbers.size - 1}

@@ -1,5 +1,5 @@
 import test_tabs { css }
-import ../steps { open_with }
+import ../steps { heading, open_with }
 
 with test_tabs
 
@@ -28,4 +28,27 @@ test "a drag goes on while the text changes length under it" {
   tab.pointer_up()
   expect tab.value("Sketch") == "budget 1 ms > delay 0 ms > invert"
   expect tab.has_text(css(".verdict"), "Every route is within")
+}
+
+test "on a target or a tolerance, even inside a branch, the plot is of the output" {
+  tab = open_with("split\na: gain 6 dB\ntarget 1k 6 dB\ntolerance 1 dB\nbudget 1 ms\nb: join")
+  for point in ["after the gain in a", "at the output", "at the output", "after the gain in a"] {
+    for key in ["up", "end"] { tab.press(key) }
+    expect heading(tab) == "Response {point}"
+  }
+}
+
+test "so it is when there's nothing but a prescription" {
+  expect heading(open_with("target 1k 0 dB")) == "Response at the output"
+}
+
+test "a target slides past its neighbor and no lower than 100 Hz, and a tolerance slides too" {
+  tab = open_with("tolerance 3 dB\ntarget 1k 0 dB > target 972 6 dB")
+  tab.press_in("frequency", "right")
+  tab.type("gain in dB", "100")
+  expect tab.value("Sketch").ends_with("target 1k 0 dB > target 1.03 kHz 10 dB")
+  tab.press_in("frequency", "home")
+  tab.press_in("Sketch", "up")
+  tab.press_in("tolerance", "home")
+  expect tab.value("Sketch") == "tolerance 0.1 dB\ntarget 1k 0 dB > target 102 Hz 10 dB"
 }
