@@ -65,6 +65,23 @@ pub fn Filter.warp(self) -> F64 {
   1.0 / (pi * @tuning.hertz / F64(@rate)).tan()
 }
 
+// The filter's poles in the z-plane. Its response turns sharply where the unit circle is near one.
+pub fn Filter.poles(self) -> List<Phasor> {
+  if @warp() == 0.0 { return [] }
+  warp = Phasor { re: @warp(), im: 0.0 }
+  roots = @sections.flat_map(section => section.bottom.roots())
+  roots.map(root => warp.plus(root).over(warp.plus(root.opposite())))
+}
+
+fn Quadratic.roots(self) -> List<Phasor> {
+  if @squared == 0.0 { return [Phasor { re: -@constant / @linear, im: 0.0 }] }
+  middle = Phasor { re: -@linear / @squared / 2.0, im: 0.0 }
+  square = middle.power() - @constant / @squared
+  size = square.abs().sqrt()
+  offset = if square < 0.0 { Phasor { re: 0.0, im: size } } else { Phasor { re: size, im: 0.0 } }
+  [middle.plus(offset), middle.plus(offset.opposite())]
+}
+
 fn Quadratic.new(squared: F64, linear: F64, constant: F64) -> Quadratic {
   Quadratic { squared, linear, constant }
 }

@@ -1,7 +1,7 @@
 // Chooses the pitches at which to plot a chain, and finds its notches. Evenly spaced pitches would
 // step over narrow notches, and would turn a fine comb into a false, slow wave.
 import ./chain { Stage }
-import ./filter { Tuning }
+import ./filter { Filter, Tuning }
 import ./response { Tone, response }
 import ./timing { Rate, half_rate }
 
@@ -49,12 +49,14 @@ pub fn without_muted_branches(take stages: List<Stage>) -> List<Stage> {
   kept
 }
 
-pub fn tunings(stages: [Stage]) -> List<Tuning> {
-  var found = List<Tuning>()
+pub fn tunings(stages: [Stage]) -> List<Tuning> { filters(stages).map(filter => filter.tuning) }
+
+pub fn filters(stages: [Stage]) -> List<Filter> {
+  var found = List<Filter>()
   for stage in stages {
     match stage {
-      :block(block) => if block.effect is :filter(tuned) { found.push(tuned.tuning) }
-      :split(_, branches, _) => for branch in branches { found += tunings(branch.chain) }
+      :block(block) => if block.effect is :filter(tuned) { found.push(tuned) }
+      :split(_, branches, _) => for branch in branches { found += filters(branch.chain) }
     }
   }
 
