@@ -4,14 +4,19 @@ import extra/panes { Pane, Panes }
 import widgets/dialog
 import widgets/toasts
 import widgets/tooltips
+import ./notation/sketch { Sketch }
 import ./pad
 import ./signal/chain { Id }
+import ./signal/checks { check_targets }
+import ./signal/routes { find_routes }
 import ./speaker { Speaker, WebAudio }
 import ./views/diagram { Diagram }
 import ./views/editor { Editor }
-import ./views/response { Response }
+import ./views/response { Response, turn_dial_to }
 import ./views/route_list { RouteList }
+import ./views/target_list { TargetList }
 import ./views/toolbar { Toolbar }
+import ./views/verdicts { Verdicts }
 
 with Speaker = WebAudio {}
 
@@ -63,7 +68,23 @@ view Page() {
 }
 
 view Preview() {
+  <div class="preview" class.stale={not pad.problems.is_empty()}>
+    if pad.sketch is some(sketch) {
+      if pad.problems.first() is some(problem) {
+        <p class="out-of-date">"Out of date until line {problem.span.line} is mended."</p>
+      }
+      <Findings sketch={sketch}/>
+    } else {
+      <p class="empty">"There's nothing to draw until the sketch's mistakes are mended."</p>
+    }
+  </div>
+}
+
+view Findings(sketch: Sketch) {
   var traced: List<Id>? = none
+
+  live checks = check_targets(sketch.prescription, sketch.stages, sketch.rate)
+  live routes = find_routes(sketch.stages, sketch.rate, sketch.budget)
 
   task forget_the_route_after_an_edit {
     restart on pad.text
@@ -71,16 +92,15 @@ view Preview() {
     @traced = none
   }
 
-  <div class="preview" class.stale={not pad.problems.is_empty()}>
-    if pad.sketch is some(sketch) {
-      if pad.problems.first() is some(problem) {
-        <p class="out-of-date">"Out of date until line {problem.span.line} is mended."</p>
-      }
-      <Diagram sketch={sketch} route={@traced}/>
-      <Response sketch={sketch}/>
-      <RouteList sketch={sketch} on.trace={@traced = value}/>
-    } else {
-      <p class="empty">"There's nothing to draw until the sketch's mistakes are mended."</p>
-    }
-  </div>
+  <Diagram sketch={sketch} route={@traced}/>
+  <Response sketch={sketch}/>
+  <Verdicts sketch={sketch} checks={@checks} routes={@routes}/>
+  if not @checks.is_empty() {
+    <TargetList
+      checks={@checks}
+      tolerance={sketch.prescription.tolerance()}
+      on.pick={turn_dial_to(value)}
+    />
+  }
+  <RouteList sketch={sketch} routes={@routes} on.trace={@traced = value}/>
 }

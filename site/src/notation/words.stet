@@ -29,10 +29,10 @@ pub table slot_for(word: Word, measure: Measure) -> Slot? {
   :budget or :delay                   | :milliseconds or :samples => :size
   :gain                               | :decibels or :factor      => :size
   :rate                               | :hertz                    => :size
-  :target | :hertz => :size
-  :target | :decibels => :height
-  :tolerance | :decibels => :size
-  :target or :tolerance | _ => none
+  :target                             | :hertz                    => :size
+  :target                             | :decibels                 => :height
+  :tolerance                          | :decibels                 => :size
+  :target or :tolerance               | _                         => none
   :rate or :budget or :split or :join | _                         => none
   :gain or :invert or :mute or :delay | _                         => none
   _                                   | :hertz                    => :size

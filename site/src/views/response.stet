@@ -17,6 +17,8 @@ const most_notches_listed = 6
 var aspect = Aspect.level
 var chosen_pitch: F64? = none
 
+pub fn turn_dial_to(hertz: F64) { @chosen_pitch = hertz }
+
 pub view Response(sketch: Sketch) {
   live plot = plot_at(sketch, pad.point, @aspect)
   live pitch = @plot.pitch_to_show(@chosen_pitch)

@@ -1,7 +1,4 @@
-.routes { padding: 0.6rem var(--gutter) 0.4rem; border-top: 1px solid var(--border); }
-
-header { display: flex; flex-wrap: wrap; align-items: baseline; gap: 0.1rem 1rem; margin-bottom: 0.2rem; }
-.verdict { max-height: 4.5lh; overflow: auto; font-size: 0.85rem; }
+.routes { padding: 0.2rem var(--gutter) 0.4rem; border-top: 1px solid var(--border); }
 
 .routes :global(tr:focus-visible) { outline-offset: -2px; }
 

@@ -4,8 +4,7 @@ import extra/data_table
 import ../figures
 import ../notation/sketch { Sketch }
 import ../signal/chain { Id }
-import ../signal/routes { Route, Routes, find_routes }
-import ../signal/timing { Length, Rate }
+import ../signal/routes { Route, Routes }
 
 data Row { number: Int, name: Text, samples: Int }
 
@@ -24,20 +23,11 @@ fn standing(samples: Int, allowed: Int) -> Text {
   if samples == allowed { "just fits" } else { "{allowed - samples} to spare" }
 }
 
-fn budget_text(budget: Length, rate: Rate) -> Text {
-  allowed = figures.samples(budget.as_budget(rate))
-  match budget {
-    :samples(_) => allowed
-    :time(ticks) => "{figures.exact_time(ticks)} ({allowed})"
-  }
-}
-
 // `on.trace` gives the branches of the route that the pointer or the focus is on.
-pub view RouteList(sketch: Sketch, on.trace: List<Id>?) {
-  live routes = find_routes(sketch.stages, sketch.rate, sketch.budget)
+pub view RouteList(sketch: Sketch, routes: Routes, on.trace: List<Id>?) {
   live allowed = sketch.budget?.as_budget(sketch.rate)
-  live rows = List.filled_by(@routes.all.size, number => {
-    Row { number, name: @routes.all[number].name(), samples: @routes.all[number].samples }
+  live rows = List.filled_by(routes.all.size, number => {
+    Row { number, name: routes.all[number].name(), samples: routes.all[number].samples }
   })
 
   live longest = @rows.map(row => row.samples).max() else 0
@@ -49,14 +39,10 @@ pub view RouteList(sketch: Sketch, on.trace: List<Id>?) {
   ]
   live table = data_table.table(@rows, row_id, @columns)
 
-  <section class="routes" aria-labelledby="routes">
-    <header>
-      <h2 id="routes">"Declared delay"</h2>
-      <Verdict routes={@routes} sketch={sketch}/>
-    </header>
+  <section class="routes">
     <data_table.Table table={@table} label="Routes" on.pointerleave={on.trace(none)}>
       view row(index, row) {
-        route = @routes.all.get(row.record.number) else return
+        route = routes.all.get(row.record.number) else return
         <data_table.TableRow
           table={@table}
           index={index}
@@ -86,21 +72,6 @@ pub view RouteList(sketch: Sketch, on.trace: List<Id>?) {
       <data_table.Footer table={@table}/>
     }
   </section>
-}
-
-view Verdict(routes: Routes, sketch: Sketch) {
-  <p class="verdict" role="status">
-    match sketch.budget {
-      none => <span class="muted">"There's no budget yet. Add a line such as “budget 6 ms”."</span>
-      some(budget) if routes.late.is_empty() => <span class="success">
-        "Every route is within the budget of {budget_text(budget, sketch.rate)}."
-      </span>
-      some(budget) => <span class="danger">
-        "Over the budget of {budget_text(budget, sketch.rate)}: "
-        <b>{routes.late.map(route => route.name()).join(", ")}</b>
-      </span>
-    }
-  </p>
 }
 
 view Meter(samples: Int, allowed: Int, longest: Int) {
