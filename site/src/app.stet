@@ -93,7 +93,7 @@ view Findings(sketch: Sketch) {
   }
 
   <Diagram sketch={sketch} route={@traced}/>
-  <Response sketch={sketch}/>
+  <Response sketch={sketch} checks={@checks}/>
   <Verdicts sketch={sketch} checks={@checks} routes={@routes}/>
   if not @checks.is_empty() {
     <TargetList

@@ -2,9 +2,11 @@
 import ../figures
 import ../notation/sketch { Point, Sketch }
 import ../signal/chain { Stage }
+import ../signal/checks { Check }
 import ../signal/sweep { Notch, delay_range, notches, pitches, without_muted_branches }
 import ../signal/timing { half_rate }
 import ./axes { PitchAxis, ValueAxis, axis_over, pitch_axis }
+import ./boxes { TargetBox, allowed_levels, box_for }
 import ./probe { Aspect, Feed, Trace, Value, traces_at }
 
 // `path` is SVG's path data, in a box of 100 by 100.
@@ -16,6 +18,8 @@ pub data Plot {
   curves: List<Curve>,
   // The output's level, to show what a change at an earlier point does to the whole sketch.
   backdrop: Text?,
+  // These are about the output too, whatever point the curves are of.
+  boxes: List<TargetBox>,
   notches: List<Notch>,
   // The curves end at this pitch, which is short of the axis's end if they get too fine to draw.
   reach: F64,
@@ -23,7 +27,7 @@ pub data Plot {
   is_too_strong: Bool,
 }
 
-pub fn plot_at(sketch: Sketch, point: Point, aspect: Aspect) -> Plot {
+pub fn plot_at(sketch: Sketch, point: Point, aspect: Aspect, checks: [Check] = []) -> Plot {
   stages = sketch.path_to(point)
   across = pitch_axis(sketch)
   sweep = sweep_for(stages, sketch, aspect)
@@ -32,7 +36,7 @@ pub fn plot_at(sketch: Sketch, point: Point, aspect: Aspect) -> Plot {
   values = traces.map(trace => spots_of(trace, aspect, feeds))
   main = values[values.size - 1]
   output = if aspect == :level and point != sketch.output() { output_levels(sketch) } else { none }
-  up = axis_for(aspect, [output else []] + values)
+  up = axis_for(aspect, [output else []] + values, checks)
   reach = sweep[sweep.size - 1]
   Plot {
     across,
@@ -42,6 +46,7 @@ pub fn plot_at(sketch: Sketch, point: Point, aspect: Aspect) -> Plot {
       path: path_of(values[i], aspect, across, up),
     }),
     backdrop: output.map(spots => path_of(spots, aspect, across, up)),
+    boxes: if aspect == :level { checks.map(check => box_for(check, across, up)) } else { [] },
     notches: notches(stages, sketch.rate, sweep).filter(notch => notch.pitch() >= across.lowest),
     reach,
     is_silent: reach == across.highest and main.all(spot => spot.value is :silent),
@@ -76,14 +81,19 @@ fn output_levels(sketch: Sketch) -> List<Spot>? {
 }
 
 // The main trace is last.
-fn axis_for(aspect: Aspect, traces: [List<Spot>]) -> ValueAxis {
+fn axis_for(aspect: Aspect, traces: [List<Spot>], checks: [Check]) -> ValueAxis {
   numbers = traces.map(spots => sorted_numbers(spots))
   match aspect {
     :phase => ValueAxis { bottom: -180.0, top: 180.0, step: 90.0 }
     :level => {
       strongest = numbers.filter_map(levels => levels.max()).max() else 0.0
       main_peak = numbers[numbers.size - 1].max() else 0.0
-      axis_over(min(main_peak - 39.0, -19.0), max(strongest, 0.0) + 1.0)
+      var low = min(main_peak - 39.0, -19.0), high = max(strongest, 0.0) + 1.0
+      for level in checks.flat_map(check => allowed_levels(check)) {
+        (low, high) = (min(low, level - 1.0), max(high, level + 1.0))
+      }
+
+      axis_over(low, high)
     }
     :group_delay => {
       // The delay shoots off at a notch, so the extremes don't set the scale.

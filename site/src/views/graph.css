@@ -37,6 +37,38 @@ svg { width: 100%; height: 100%; }
 .backdrop { fill: var(--ring); opacity: 0.16; }
 .backdrop-key { top: 0.2rem; left: 0.5rem; color: var(--primary-text); }
 
+.box-key { color: var(--muted-foreground); font-size: 0.8rem; }
+.box-key b { margin-inline: 0.25rem; font-weight: 400; white-space: nowrap; }
+
+.target { inset-block: 0; }
+.too_weak, .too_strong { color: var(--destructive); }
+.met { color: var(--primary-text); }
+.not_judged { color: var(--warning); }
+.box, .mark { position: absolute; inset-inline: 0; }
+
+.box {
+  box-sizing: border-box;
+  border: 1px dashed;
+  background: repeating-linear-gradient(135deg, color-mix(in srgb, currentColor 35%, transparent) 0 1px, transparent 1px 5px);
+}
+
+.met .box { border-style: solid; background: color-mix(in srgb, currentColor 14%, transparent); }
+
+.mark { height: 2px; translate: 0 -50%; background: currentColor; }
+
+.target span {
+  top: 50%;
+  left: 50%;
+  translate: -50% -50%;
+  font-weight: 700;
+  line-height: 1;
+  -webkit-text-stroke: 3px var(--card);
+  paint-order: stroke;
+}
+
+/* There's no bar at the plot's edge, where it would be read as a level. */
+.off-scale { background: none; }
+
 .unplotted {
   inset: 0;
   background: repeating-linear-gradient(135deg, var(--border) 0 1px, transparent 1px 7px);

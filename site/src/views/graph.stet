@@ -1,7 +1,9 @@
 // The curves stretch to fill their box. The labels are HTML, so that they keep their size.
+import ../drawing/boxes { TargetBox }
 import ../drawing/plot { Plot }
 import ../drawing/probe { Aspect }
 import ../figures
+import ../signal/checks { Standing }
 
 pub view Graph(plot: Plot, aspect: Aspect, picked: F64, on.pick: F64) {
   fn pick(event: PointerEvent) { on.pick(plot.pitch_near(100.0 * event.x / event.width)) }
@@ -32,6 +34,7 @@ pub view Graph(plot: Plot, aspect: Aspect, picked: F64, on.pick: F64) {
         <path class="curve {curve.trace.role.name} tint-{curve.trace.tint}" d={curve.path}/>
       }
     </svg>
+    for i, box in plot.boxes key i { <Target box={box}/> }
     for i, notch in plot.notches key i {
       <div class="notch" style.left="{plot.across.position(notch.hertz)}%"></div>
     }
@@ -46,6 +49,40 @@ pub view Graph(plot: Plot, aspect: Aspect, picked: F64, on.pick: F64) {
       <p class="remark">
         "Above {figures.hertz(figures.three_digits(plot.reach))}, the ripple is too fine to draw."
       </p>
+    }
+  </div>
+  if not plot.boxes.is_empty() {
+    <p class="box-key">
+      "Boxes are targets. Marks are the output's levels: "
+      for standing in Standing.all if plot.boxes.any(box => box.standing == standing) {
+        <b class={standing.name}>"{sign(standing)} {standing.label}"</b>
+        " "
+      }
+    </p>
+  }
+}
+
+table sign(standing: Standing) -> Str {
+  :met        => "●"
+  :too_weak   => "▼"
+  :too_strong => "▲"
+  :not_judged => "?"
+}
+
+// A target that isn't met has a dashed box and a sign of its own, so it's plain without color.
+view Target(box: TargetBox) {
+  <div
+    class="target {box.standing.name}"
+    style.left="{box.left}%"
+    style.width="{box.right - box.left}%"
+  >
+    <div class="box" style.top="{box.top}%" style.height="{box.bottom - box.top}%">
+      if box.mark is none { <span>{sign(box.standing)}</span> }
+    </div>
+    if box.mark is some(mark) {
+      <div class="mark" class.off-scale={box.is_off_scale} style.top="{mark}%">
+        <span>{sign(box.standing)}</span>
+      </div>
     }
   </div>
 }

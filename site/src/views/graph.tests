@@ -87,3 +87,48 @@ test "the levels are labeled where they fall" {
     (tab.bounding_box(css(".graph")), tab.bounding_box(css(".level-tick", text: "0 dB")))
   expect zero.y.is_near(graph.y + graph.height / 5.0, 1.0)
 }
+
+// Reads a height on the page as a level, against the labels at the side.
+fn level_at(tab: BrowserTab, y: F64) -> F64 {
+  ticks = tab.texts(css(".level-tick span")).map(label => number_in(label))
+  graph = tab.bounding_box(css(".graph"))
+  ticks[0] + (ticks[ticks.size - 1] - ticks[0]) * (y - graph.y) / graph.height
+}
+
+test "each target is a box, with a mark at the output's level wherever the cursor is" {
+  tab = open_with("tolerance 4 dB > target 8k 31 dB > target 500 -45 dB\ngain -9 dB\ngain 12 dB")
+  if each(false, true) { tab.press("up") }
+  graph = tab.bounding_box(css(".graph"))
+  (boxes, marks) = (tab.bounding_boxes(css(".box")), tab.bounding_boxes(css(".mark")))
+  expect boxes.size == 2 and marks.size == 2
+  for i, (low, high, wanted) in [(445.4, 561.2, -45.0), (7127.2, 8000.0, 31.0)] {
+    box = boxes[i]
+    for (x, hertz) in [(box.x, low), (box.x + box.width, high)] {
+      expect x.is_near(graph.x + graph.width * (hertz / 50.0).ln() / 160.0.ln(), 0.5)
+    }
+
+    expect graph.y < box.y and box.y + box.height < graph.y + graph.height
+    expect level_at(tab, box.y).is_near(wanted + 4.0, 0.2)
+    expect level_at(tab, box.y + box.height).is_near(wanted - 4.0, 0.2)
+    expect level_at(tab, marks[i].y + marks[i].height / 2.0).is_near(3.0, 0.2)
+  }
+
+  expect tab.texts(css(".box-key"))
+    == ["Boxes are targets. Marks are the output's levels: ▼ too weak ▲ too strong"]
+  tab.click("Phase")
+  expect tab.count(css(".box")) == 0 and tab.count(css(".box-key")) == 0
+}
+
+test "each standing has a sign of its own" {
+  targets = "target 100 3 dB > target 150 20 dB > target 200 -20 dB > target 8k 3 dB"
+  tab = open_with("split > a: delay 10000 ms > b: join > {targets}")
+  expect tab.texts(css(".target")) == ["●", "▼", "▲", "?"] and tab.count(css(".mark")) == 3
+}
+
+test "a level that's off the scale is marked at the plot's edge, clear of its box" {
+  tab = open_with("{each("mute", "highpass 7k lr4")} > target 1k -50 dB")
+  (graph, box) = (tab.bounding_box(css(".graph")), tab.bounding_box(css(".box")))
+  mark = tab.bounding_box(css(".mark.off-scale"))
+  expect (mark.y + mark.height / 2.0).is_near(graph.y + graph.height, 0.5)
+  expect box.y + box.height < mark.y and tab.texts(css(".target")) == ["▼"]
+}

@@ -7,6 +7,7 @@ import ../drawing/probe { Aspect }
 import ../figures
 import ../notation/sketch { Sketch }
 import ../pad
+import ../signal/checks { Check }
 import ../signal/sweep { Notch }
 import ./dial { Dial }
 import ./graph { Graph }
@@ -19,8 +20,8 @@ var chosen_pitch: F64? = none
 
 pub fn turn_dial_to(hertz: F64) { @chosen_pitch = hertz }
 
-pub view Response(sketch: Sketch) {
-  live plot = plot_at(sketch, pad.point, @aspect)
+pub view Response(sketch: Sketch, checks: [Check]) {
+  live plot = plot_at(sketch, pad.point, @aspect, checks: checks)
   live pitch = @plot.pitch_to_show(@chosen_pitch)
 
   <section class="response" aria-labelledby="point">
