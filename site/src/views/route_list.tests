@@ -1,4 +1,5 @@
 import test_tabs { BrowserTab, css, open_tab, role }
+import ../notation/reading { six_bands }
 import ../steps { open_with, write }
 
 with test_tabs
@@ -14,7 +15,7 @@ test "the first sketch lists its routes, and names the late one" {
     "aid › high 16 + 32 = 48 3 ms 16 to spare",
     "leak 0 0 ms 64 to spare",
   ]
-  expect verdict(tab) == "Over the budget of 4 ms (64 samples): aid › low"
+  expect verdict(tab) == "1 route is over the budget of 4 ms (64 samples): aid › low"
   (bars, limit) = (tab.bounding_boxes(css(".used")), tab.bounding_box(css(".late .limit")))
   expect bars[1].width.is_near(bars[0].width * 48.0 / 72.0, 1.0)
   expect (limit.x - bars[0].x).is_near(bars[0].width * 64.0 / 72.0, 1.0)
@@ -23,7 +24,7 @@ test "the first sketch lists its routes, and names the late one" {
 test "each delay is rounded before they're added, and that can break the budget" {
   tab = open_with("budget 0.3 ms\n" + "delay 0.1 ms\n".repeat(3))
   expect rows(tab) == ["direct 2 + 2 + 2 = 6 0.375 ms 2 samples over"]
-  expect verdict(tab) == "Over the budget of 0.3 ms (4 samples): direct"
+  expect verdict(tab) == "1 route is over the budget of 0.3 ms (4 samples): direct"
   write(tab, "rate 20k\nbudget 0.3 ms\n" + "delay 0.1 ms\n".repeat(3))
   expect rows(tab) == ["direct 2 + 2 + 2 = 6 0.3 ms just fits"] and tab.count(css(".late")) == 0
   expect verdict(tab) == "Every route is within the budget of 0.3 ms (6 samples)."
@@ -38,7 +39,7 @@ test "a time that no float holds exactly still gives its exact samples" {
 test "a budget from a calculator counts to its last digit" {
   // At this rate, 128 samples take 2.666… ms, and 64 take 1.333… ms.
   tab = open_with("rate 48k > budget 2.6666666 ms > delay 128 samples")
-  expect verdict(tab) == "Over the budget of 2.6666666 ms (127 samples): direct"
+  expect verdict(tab) == "1 route is over the budget of 2.6666666 ms (127 samples): direct"
   write(tab, "rate 48k > budget 1.3333334 ms > delay 64 samples")
   expect verdict(tab) == "Every route is within the budget of 1.3333334 ms (64 samples)."
 }
@@ -51,18 +52,28 @@ test "a forgotten arrow is a mistake, and doesn't hide a late route" {
   expect tab.texts(css(".out-of-date")) == ["Out of date until line 3 is mended."]
   write(tab, "budget 3 ms\nsplit\naid: delay 4 ms > leak: lowpass 1 kHz\njoin")
   expect rows(tab) == ["aid 64 4 ms 16 samples over", "leak 0 0 ms 48 to spare"]
-  expect verdict(tab) == "Over the budget of 3 ms (48 samples): aid"
+  expect verdict(tab) == "1 route is over the budget of 3 ms (48 samples): aid"
 }
 
 test "every late route is named, even one on a later page of the table" {
   tab = open_with("budget 3 samples\n" + "split > a: b: delay 1 sample > join\n".repeat(5))
   late = ["abbbb", "babbb", "bbabb", "bbbab", "bbbba", "bbbbb"]
-  expect verdict(tab).replace(" › ", "") == "Over the budget of 3 samples: {late.join(", ")}"
+  expect verdict(tab).replace(" › ", "")
+    == "6 routes are over the budget of 3 samples: {late.join(", ")}"
   tab.click("Next page")
   expect rows(tab).last() == "b › b › b › b › b 1 + 1 + 1 + 1 + 1 = 5 0.313 ms 2 samples over"
   write(tab, "delay 1 ms")
   expect rows(tab) == ["direct 16 1 ms none"]
   expect verdict(tab) == "There's no budget yet. Add a line such as “budget 6 ms”."
+}
+
+test "a six-band aid's late routes are counted, and then named" {
+  names = ["b250", "b500", "b1k", "b2k", "b4k", "b8k"].map(band => Text("aid › {band}"))
+  tab = open_with(six_bands)
+  expect rows(tab)[..6] == names.map(name => Text("{name} 29 + 128 + 19 = 176 5.5 ms 16 to spare"))
+  expect verdict(tab) == "Every route is within the budget of 6 ms (192 samples)."
+  write(tab, six_bands.replace("budget 6 ms", "budget 5 ms"))
+  expect verdict(tab) == "6 routes are over the budget of 5 ms (160 samples): {names.join(", ")}"
 }
 
 test "with as many routes as a sketch may have, every late one is named" {
@@ -73,10 +84,10 @@ test "with as many routes as a sketch may have, every late one is named" {
     weights.map(weight => if number / weight % 2 == 0 { "a" } else { "b" }).join(" › ")
   })
 
-  allowed = each(0, 1000)
+  (allowed, count) = each((0, "1,023"), (1000, "23"))
   tab = open_with("{splits.join("")}budget {allowed} samples")
   expect verdict(tab)
-    == "Over the budget of {allowed.with_commas()} samples: {names[allowed + 1..].join(", ")}"
+    == "{count} routes are over the budget of {allowed.with_commas()} samples: {names[allowed + 1..].join(", ")}"
 }
 
 test "pointing at a route lights it in the diagram" {
@@ -105,7 +116,7 @@ test "a route is lit through each split that it crosses" {
 test "a late route isn't mistaken for others because of a comma or an arrow in its name" {
   (name, others) = each(("low, high", "low: high:"), ("aid › low", "aid: split > low: join >"))
   tab = open_with("budget 0 ms > split > {others} {name}: delay 1 ms > join")
-  expect verdict(tab) == "Over the budget of 0 ms (0 samples): “{name}”"
+  expect verdict(tab) == "1 route is over the budget of 0 ms (0 samples): “{name}”"
 }
 
 test "the pages stay in reach when a shorter sketch still needs them" {

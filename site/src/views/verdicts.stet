@@ -48,7 +48,7 @@ view OnBudget(routes: Routes, sketch: Sketch) {
         "Every route is within the budget of {budget_text(budget, sketch.rate)}."
       </span>
       some(budget) => <span class="danger">
-        "Over the budget of {budget_text(budget, sketch.rate)}: "
+        "{routes.late.size.with_noun("route is", "routes are")} over the budget of {budget_text(budget, sketch.rate)}: "
         <b>{routes.late.map(route => route.name()).join(", ")}</b>
       </span>
     }
