@@ -1,4 +1,5 @@
 import test_tabs { css, open_blank_tab, open_tab }
+import ./notation/reading { six_bands }
 import ./steps { heading, open_with }
 
 with test_tabs
@@ -33,6 +34,25 @@ test "with sixteen bands, the plot and their sum are still in the window" {
     box = tab.bounding_box(css(part))
     expect box.y + box.height <= 800.0
   }
+}
+
+test "at 1280 by 800, a six-band aid has both verdicts and a tall plot in the window" {
+  tab = open_with(six_bands.replace("budget 6 ms", each("budget 6 ms", "budget 5 ms")))
+  tab.resize(1280, 800)
+
+  // At the inner join, the dial has the most to list.
+  for _ in 0..each(0, 6) { tab.press("up") }
+  expect tab.bounding_box(css(".graph")).height >= 240.0
+  for part in [".diagram", ".graph", ".target-verdict", ".verdict"] {
+    box = tab.bounding_box(css(part))
+    expect 0.0 < box.y and box.y + box.height <= 800.0
+  }
+}
+
+test "a prescription fits a phone too" {
+  tab = open_with(six_bands)
+  tab.resize(360, 740)
+  expect not tab.overflows_horizontally(css("html"))
 }
 
 test "random use breaks nothing" {

@@ -1,14 +1,16 @@
 // The block diagram. Pointing at a part plots it, and clicking moves the cursor to its words.
 // From the keyboard, each part is reached by moving the cursor in the text.
-import extra/zoomable { Zoomable }
+import browser
+import extra/zoomable { Zoom, Zoomable }
+import ../drawing/framing { Frame, largest_scale }
 import ../drawing/layout { Layout, Node, Wire, block_height, lay_out }
 import ../notation/sketch { Point, Sketch }
 import ../pad
 import ../signal/chain { Effect, Id }
 import ./editor
 
-// A small diagram grows to fill its frame, but only this far.
-const largest_scale = 1.3
+// Someone can zoom in by hand to this many times the size at which the text can be read.
+const closest_zoom = 8.0
 
 table family(effect: Effect) -> Literal {
   :filter(_)                                => "filter"
@@ -27,19 +29,53 @@ fn choose(sketch: Sketch, point: Point, is_finger: Bool) {
 
 // The wires that feed the plotted point are lit, or those of a `route`, given by its branches.
 pub view Diagram(sketch: Sketch, route: List<Id>?) {
+  var frame: Frame? = none
+  var zoom = Zoom()
+
+  // Any scale above this one was chosen by hand, and is kept.
+  var automatic_scale = 1.0
+
   live layout = lay_out(sketch)
+  live readable_scale = @frame?.readable_zoom(@layout) else 1.0
   live lit = if route is some(branches) {
     @layout.wires_along(branches)
   } else {
     @layout.wires_to(pad.point)
   }
 
-  <section
-    class="diagram"
-    style.min-height="min({@layout.height * 3 / 4}px, 50vh)"
-    aria-label="Block diagram"
-  >
-    <Zoomable label="Block diagram" fills={true}>
+  fn measure(element: HTMLElement) {
+    ResizeObserver(_ => {
+      @frame = Frame {
+        width: max(F64(element.client_width), 1.0),
+        height: max(F64(element.client_height), 1.0),
+      }
+    }).observe(element)
+  }
+
+  // It's the cursor that's followed, since following the pointer would move blocks from under it.
+  task keep_the_cursor_readable {
+    restart on @frame, @layout, pad.cursor, pad.cursor_point
+
+    room = @frame else return
+    node = @layout.nodes.first_where(it => it.point == pad.cursor_point) else return
+    is_by_hand = @zoom.scale > max(@automatic_scale, @readable_scale)
+    scale = if is_by_hand {
+      min(@zoom.scale, closest_zoom * @readable_scale)
+    } else {
+      @readable_scale
+    }
+
+    @zoom = room.showing(@layout, node, Zoom(scale: scale, x: @zoom.x, y: @zoom.y))
+    @automatic_scale = @readable_scale
+  }
+
+  <section class="diagram" aria-label="Block diagram" on.mount={measure(element)}>
+    <Zoomable
+      label="Block diagram"
+      fills={true}
+      zoom={edit @zoom}
+      most={closest_zoom * @readable_scale}
+    >
       <svg
         viewBox="0 0 {@layout.width} {@layout.height}"
         width={F64(@layout.width) * largest_scale}

@@ -1,4 +1,5 @@
-import test_tabs { css }
+import test_tabs { BrowserTab, css, open_tab, wait }
+import ../notation/reading { six_bands }
 import ../steps { heading, open_with, write }
 
 with test_tabs
@@ -73,4 +74,74 @@ test "a wire spans the gap between two parts" {
   (ends, wire) = (tab.bounding_boxes(css(".node")), tab.bounding_box(css(".lit")))
   expect wire.x.is_near(ends[0].x + ends[0].width, 3.0)
     and (wire.x + wire.width).is_near(ends[1].x, 3.0)
+}
+
+// The part that's plotted is wholly in the frame. If it's a block, it's drawn at full size or more.
+fn expect_readable(tab: BrowserTab) {
+  (frame, part) = (tab.bounding_box(css(".diagram")), tab.bounding_boxes(css(".plotted .shape"))[0])
+  expect frame.x <= part.x and part.x + part.width <= frame.x + frame.width
+  expect frame.y <= part.y and part.y + part.height <= frame.y + frame.height
+  for button in ["Zoom in", "Zoom out", "Show all"] {
+    expect not part.overlaps(tab.bounding_box(button))
+  }
+
+  if tab.count(css(".plotted .block")) > 0 { expect part.height >= 50.0 }
+}
+
+test "the part at the cursor can be read, on every line of a large sketch" {
+  set_time_limit(120s)
+  tab = open_with(six_bands)
+  for _ in six_bands.lines() {
+    expect_readable(tab)
+    for key in ["up", "end"] { tab.press(key) }
+  }
+}
+
+test "so it can in a very long or very tall sketch, and in a window of another size" {
+  set_time_limit(120s)
+  bands: List<Text> = List.filled_by(60, i => "band {i}: invert\n")
+  tab = open_with(each(Text("gain 1 dB\n".repeat(200)), "split\n{bands.join("")}join"))
+  for key in ["up", "end"] { tab.press(key) }
+  expect_readable(tab)
+  for key in ["ctrl+home", "down", "end"] { tab.press(key) }
+  expect_readable(tab)
+  tab.resize(1000, 600)
+  expect_readable(tab)
+}
+
+fn shows_all(tab: BrowserTab) -> Bool {
+  frame = tab.bounding_box(css(".diagram"))
+  tab.bounding_boxes(css(".node")).all(node => node.overlaps(frame))
+}
+
+test "a sketch that can be read whole is shown whole, even after a large one" {
+  tab = open_tab("/")
+  expect shows_all(tab) and tab.is_disabled("Show all")
+  write(tab, six_bands)
+  expect not shows_all(tab)
+  write(tab, two_ways)
+  expect shows_all(tab) and tab.is_disabled("Show all")
+}
+
+test "pointing at a block that's in view, or clicking it, leaves it where it is" {
+  tab = open_with(six_bands)
+  block = css(".block", showing: "128 samples")
+  before = tab.bounding_box(block)
+  tab.click(block)
+  expect heading(tab) == "Response after the delay in aid" and tab.bounding_box(block) == before
+}
+
+test "showing all lasts until the cursor moves, and a closer zoom outlasts that" {
+  tab = open_with(six_bands)
+  tab.click("Show all")
+  wait(1s)
+  expect shows_all(tab)
+  tab.press_in("Sketch", "up")
+  tab.press("end")
+  expect_readable(tab)
+  tab.click("Zoom in")
+  wait(1s)
+  for key in ["up", "end"] { tab.press_in("Sketch", key) }
+  expect_readable(tab)
+  expect tab.bounding_box(css(".plotted .shape")).height >= 100.0
 }

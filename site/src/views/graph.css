@@ -11,6 +11,10 @@
   font-variant-numeric: tabular-nums;
 }
 
+@media (min-width: 900px) {
+  .graph { min-height: 15rem; }
+}
+
 .graph::before { content: "Hz"; position: absolute; top: calc(100% + 0.45rem); left: -2rem; }
 .graph > *, span { position: absolute; }
 span { white-space: nowrap; }
