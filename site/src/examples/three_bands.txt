@@ -4,6 +4,16 @@
 rate 24 kHz
 budget 5 ms
 
+# The prescription. One target is missed:
+# try more gain in the middle band.
+tolerance 3 dB
+target 250 Hz 3 dB
+target 500 Hz 6 dB
+target 1 kHz 17 dB
+target 2 kHz 20 dB
+target 4 kHz 24 dB
+target 8 kHz 25 dB
+
 delay 1 ms               # converters
 split
   low:

@@ -32,6 +32,19 @@ pub view Guide(on.close) {
       <p>
         "A filter can't be tuned beyond half the sample rate. The budget counts only the delay blocks. Filters hold sound back too, by a time that depends on the pitch, which the Group delay tab includes."
       </p>
+      <h3>"Checking a prescription"</h3>
+      <p>
+        "Write a target for each pitch, from 100 Hz to half the sample rate. There can be up to 32, and no two at one pitch. One tolerance, from 0.1 to 40 dB, applies to them all. These lines may stand anywhere, add no block, and are always about the output, leak included."
+      </p>
+      <p>
+        "One pitch could fall in a notch or on a crest, so a target is judged by its band, from a sixth of an octave below to a sixth above, or to half the rate. The band's level is its mean power. The target is met if the level minus the target, rounded to 0.1 dB, is within the tolerance. A silent band is too weak."
+      </p>
+      <p>
+        "A band that's too fine or too large to measure is “not judged”, which never counts as met. That takes some 2,000 ripples in the band, or an absurd gain."
+      </p>
+      <p>
+        "On the Level plot, each target is a box, and its mark is the output's level in that band, wherever the cursor is. A target that isn't met has a dashed box. Choose a row of the table to move the dial to its pitch."
+      </p>
     </div>
   </dialog.Sheet>
 }

@@ -1,4 +1,5 @@
 import test_tabs { BrowserTab, css }
+import ../examples { Example }
 import ../notation/reading { six_bands }
 import ../steps { heading, open_with, write }
 
@@ -98,4 +99,11 @@ test "a budget makes no difference to a six-band aid's targets" {
     "8 kHz +25 dB +25 dB 0 dB met",
   ]
   expect verdict(tab) == "3 targets are too weak: 500 Hz, 1 kHz, 2 kHz."
+}
+
+test "the three-band example misses one target, until it's mended as its comment says" {
+  tab = open_with(Example.three_bands.source)
+  expect rows(tab).size == 6 and verdict(tab) == "1 target is too weak: 1 kHz."
+  write(tab, Example.three_bands.source.replace("gain 14 dB", "gain 16 dB"))
+  expect verdict(tab) == "All targets are met."
 }
