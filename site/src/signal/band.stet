@@ -20,6 +20,9 @@ const finest_share = 1e-13
 // Adding this share of a float to it always gives a larger one.
 const float_step = 2.3e-16
 
+// Every band is cut at each 24th of an octave, so that bands which overlap have slices in common.
+const fixed_cuts = List.filled_by(24 * 11, i => 64.0 * (F64(i) / 24.0).exp2())
+
 // Gauss and Legendre's rule of eight points, each as a place in a slice and a weight.
 const points = [
   (0.019855071751231856, 0.05061426814518813),
@@ -46,15 +49,31 @@ pub fn band_round(hertz: F64, rate: Rate) -> Band {
 // In decibels. It's unknown if the response is too fine or too large to measure.
 pub type Level = of(F64) | silent | unknown
 
-// Every slice is halved until that makes no difference.
-pub fn level_across(band: Band, stages: [Stage], rate: Rate) -> Level {
+// Measures the bands of one chain. It remembers each slice's mean power, by the bits of its ends,
+// since 32 bands that overlap could otherwise take minutes.
+pub type Meter {
+  stages: List<Stage>,
+  rate: Rate,
+  poles: List<Phasor>,
+  samples_apart: Int,
+  known: Map<(u64, u64), F64> = Map(),
+}
+
+pub fn Meter.new(stages: [Stage], rate: Rate) -> Meter {
   heard = without_muted_branches(stages)
-  var slices = first_slices(band, heard, rate), earlier: F64? = none
-  if 2 * slices.size > most_slices { return :unknown }
+  (least, most) = delay_range(heard)
+  poles = filters(heard).flat_map(filter => filter.poles())
+  Meter { stages: heard, rate, poles, samples_apart: most - least }
+}
+
+// Every slice is halved until that makes no difference.
+pub fn Meter.level_across(edit self, band: Band) -> Level {
+  var slices = @first_slices(band) else return :unknown
+  var earlier: F64? = none
   while slices.size <= most_slices {
     var power = 0.0, doubt = 0.0
     for slice in slices {
-      share = mean_power(slice, heard, rate) * (slice.width() / band.width())
+      share = @mean_power(slice) * (slice.width() / band.width())
       power += share
       if slice.width() < slice.low * finest_share { doubt += share }
     }
@@ -77,38 +96,46 @@ fn halves(slice: Band) -> List<Band> {
   [Band { ..slice, high: middle }, Band { ..slice, low: middle }]
 }
 
-fn mean_power(slice: Band, stages: [Stage], rate: Rate) -> F64 {
+fn Meter.mean_power(edit self, slice: Band) -> F64 {
+  ends = (slice.low.bits(), slice.high.bits())
+  if @known.get(ends) is some(remembered) { return remembered }
   var mean = 0.0
   for (place, weight) in points {
-    mean += weight
-      * response(stages, Tone { hertz: slice.low + place * slice.width(), rate }).power()
+    tone = Tone { hertz: slice.low + place * slice.width(), rate: @rate }
+    mean += weight * response(@stages, tone).power()
   }
 
+  @known[ends] = mean
   mean
 }
 
-// No slice holds more than two ripples, and they close in on each filter's resonance, so nothing
-// can hide between their points. They stop short of the band's end once there are too many.
-fn first_slices(band: Band, stages: [Stage], rate: Rate) -> List<Band> {
-  (least, most) = delay_range(stages)
-  poles = filters(stages).flat_map(filter => filter.poles())
+// It's none if there would be too many to halve.
+fn Meter.first_slices(self, band: Band) -> List<Band>? {
   var slices = List<Band>(), low = band.low
-  while low < band.high and 2 * slices.size <= most_slices {
-    here = phasor.at_angle(tau * low / F64(rate))
-
-    // A pole can hold a tone back by as many samples as one over its distance.
-    var nearest = 1.0, spread = F64(most - least)
-    for pole in poles {
-      distance = max(here.plus(pole.opposite()).strength(), finest_share / 100.0)
-      nearest = min(nearest, distance)
-      spread += 1.0 / distance
+  for end in fixed_cuts.filter(cut => band.low < cut < band.high) + [band.high] {
+    while low < end {
+      high = min(low + max(@widest_slice(low), low * float_step), end)
+      slices.push(Band { low, high })
+      if 2 * slices.size > most_slices { return none }
+      low = high
     }
-
-    step = F64(rate) * min(nearest / tau / 2.0, 2.0 / max(spread, 1.0))
-    high = min(low + max(min(step, band.width() / 4.0), low * float_step), band.high)
-    slices.push(Band { low, high })
-    low = high
   }
 
   slices
+}
+
+// No slice holds more than two ripples, or goes more than halfway to a filter's resonance, so
+// nothing can hide between its points.
+fn Meter.widest_slice(self, hertz: F64) -> F64 {
+  here = phasor.at_angle(tau * hertz / F64(@rate))
+  var nearest = 1.0, spread = F64(@samples_apart)
+  for pole in @poles {
+    distance = max(here.plus(pole.opposite()).strength(), float_step)
+    nearest = min(nearest, distance)
+
+    // A pole can hold a tone back by about this many samples, which makes ripples as a delay does.
+    spread += 1.0 / distance
+  }
+
+  F64(@rate) * min(nearest / tau / 2.0, 2.0 / max(spread, 1.0))
 }

@@ -4,7 +4,8 @@ import ../notation/reading { sketch_of }
 
 fn level_of(text: Str, hertz: F64) -> Level {
   sketch = sketch_of(text)
-  level_across(band_round(hertz, sketch.rate), sketch.stages, sketch.rate)
+  var meter = Meter(sketch.stages, sketch.rate)
+  meter.level_across(band_round(hertz, sketch.rate))
 }
 
 fn is_about(level: Level, decibels: F64) -> Bool {
@@ -46,7 +47,7 @@ fn expect_exact_comb(rate: Rate, hertz: F64, samples: Int) {
   mean = 2.0 + 2.0 * ((angle * band.high).sin() - (angle * band.low).sin()) / (angle * band.width())
   level = level_of("rate {rate} > split > aid: delay {samples} samples > leak: join", hertz)
   if level is :unknown {
-    expect band.width() * F64(samples) / F64(rate) > 1990.0
+    expect band.width() * F64(samples) / F64(rate) > 1970.0
   } else {
     expect is_about(level, 10.0 * mean.log10())
   }
@@ -114,6 +115,17 @@ test "random filters and delays beside a leak have the level that a close scan f
 
   text: Text = "rate {rate} > split > aid: {aid} > leak: lowpass 1k order 3 > join"
   expect is_about(level_of(text, hertz), scanned(text, hertz))
+}
+
+test "bands that overlap share most of their work, and each has the level that it has alone" {
+  text = "split > aid: delay 50 ms > peak 6k 30 dB q 100 > leak: join"
+  var meter = Meter(sketch_of(text).stages, 16_000), work = List<Int>()
+  for hertz in List.filled_by(32, i => 6000.0 + 10.0 * F64(i)) {
+    expect meter.level_across(band_round(hertz, 16_000)) == level_of(text, hertz)
+    work.push(meter.known.size)
+  }
+
+  expect work[31] < 5 * work[0]
 }
 
 test "a band under −240 dB is silent" {

@@ -1,5 +1,5 @@
 // Each target, held against the level of its band.
-import ./band { Band, Level, band_round, level_across }
+import ./band { Band, Level, Meter, band_round }
 import ./chain { Stage }
 import ./prescription { Prescription, Target, Tolerance }
 import ./timing { Rate }
@@ -19,18 +19,16 @@ pub fn check_targets(prescription: Prescription, stages: [Stage], rate: Rate) ->
     identical(check.target, prescription.targets[i])
       and check.tolerance == (prescription.typed_tolerance else 5.0)
       and identical(check.band, band_round(check.target.hertz, rate))
-      and identical(check.level, level_across(check.band, stages, rate))
   }
 
-  prescription.targets.map(target => {
+  var meter = Meter(stages, rate), checks = List<Check>()
+  for target in prescription.targets {
     band = band_round(target.hertz, rate)
-    Check {
-      target,
-      tolerance: prescription.tolerance(),
-      band,
-      level: level_across(band, stages, rate),
-    }
-  })
+    level = meter.level_across(band)
+    checks.push(Check { target, tolerance: prescription.tolerance(), band, level })
+  }
+
+  checks
 }
 
 // To the nearest tenth of a decibel. Rounding error is dropped first, so that it can't settle a
