@@ -44,11 +44,18 @@ pub fn Frame.showing(self, layout: Layout, node: Node, zoom: Zoom) -> Zoom {
 type Direction { extent: Extent, length: F64, fit: F64, scale: F64 }
 
 fn Direction.new(frame: F64, length: Int, fit: F64, scale: F64) -> Direction {
-  Direction { extent: Extent(frame, min(frame, F64(length) * largest_scale)), length: F64(length), fit, scale }
+  Direction {
+    extent: Extent(frame, min(frame, F64(length) * largest_scale)),
+    length: F64(length),
+    fit,
+    scale,
+  }
 }
 
 // How far along the picture a place in the diagram is, from 0 to 1.
-fn Direction.share(self, place: F64) -> F64 { 0.5 + (place - @length / 2.0) * @fit / @extent.picture }
+fn Direction.share(self, place: F64) -> F64 {
+  0.5 + (place - @length / 2.0) * @fit / @extent.picture
+}
 
 fn Direction.pixel(self, place: Int, middle: F64) -> F64 {
   drawn_at(@share(F64(place)), middle, @scale, @extent)

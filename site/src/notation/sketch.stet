@@ -24,6 +24,8 @@ pub type Sketch {
 }
   // No filter is beyond half the sketch's own rate, and each delay is counted in its samples.
   claim runs_at(@stages, @rate)
+  // Nor is a target.
+  claim every target in @prescription.targets { target.hertz <= F64(@rate) / 2.0 }
   // Each span stands for exactly one part, so the cursor's point is never missing or ambiguous.
   claim every id: Id { parts_with(@stages, id) == Int(0 <= id < @spans.size) }
 
@@ -37,6 +39,15 @@ pub fn read_sketch(text: Str) -> Reading {
   // No route is held to a budget that nobody typed.
   claim if result is :accepted(sketch) and sketch.budget is not none {
     any phrase in phrases(text) { read_statement(phrase, sketch.rate) returns :budget(_) }
+  }
+
+  // Every target and tolerance that's typed is in the prescription, and nothing else is.
+  claim if result is :accepted(sketch) {
+    every phrase in phrases(text) { is_prescribed(phrase, sketch.rate, sketch.prescription) }
+  }
+
+  claim if result is :accepted(sketch) {
+    is_all_typed(sketch.prescription, phrases(text), sketch.rate)
   }
 
   all = phrases(text)
@@ -57,6 +68,12 @@ pub fn read_sketch(text: Str) -> Reading {
       any earlier in all[..i] { read_statement(earlier, reader.rate) returns :budget(_) }
     }
 
+    invariant if reader.problems.is_empty() {
+      every earlier in all[..i] { is_prescribed(earlier, reader.rate, reader.prescription) }
+    }
+
+    invariant is_all_typed(reader.prescription, all[..i], reader.rate)
+
     reader.add(phrase) catch failure {
       reader.problems.push(match failure {
         Problem(problem) => problem
@@ -76,6 +93,25 @@ pub spec fn agrees(phrase: Phrase, rate: Rate, budget: Length?) -> Bool {
     :budget(typed) => budget == typed
     else => true
   }
+}
+
+// Whether the prescription has the target or the tolerance that this phrase gives, if any.
+pub spec fn is_prescribed(phrase: Phrase, rate: Rate, prescription: Prescription) -> Bool {
+  read_statement(phrase, rate) returns statement and match statement {
+    :target(typed) => prescription.targets.has(typed)
+    :tolerance(typed) => prescription.typed_tolerance == typed
+    else => true
+  }
+}
+
+pub spec fn is_all_typed(prescription: Prescription, all: [Phrase], rate: Rate) -> Bool {
+  (every target in prescription.targets {
+    any phrase in all {
+      read_statement(phrase, rate) returns :target(typed) and typed == target
+    }
+  })
+    and (prescription.typed_tolerance is none
+      or any phrase in all { read_statement(phrase, rate) returns :tolerance(_) })
 }
 
 // The rate governs the whole sketch, even the lines above it.
@@ -107,6 +143,7 @@ type Reader {
   problems: List<Problem> = [],
 }
   claim @nesting.runs_at(@rate)
+  claim every target in @prescription.targets { target.hertz <= F64(@rate) / 2.0 }
 
 // A part can be left out only if there's a problem to report.
 spec fn Reader.has_kept_every_part(self) -> Bool {
@@ -115,6 +152,11 @@ spec fn Reader.has_kept_every_part(self) -> Bool {
 
 fn Reader.add(edit self, phrase: Phrase) {
   claim if succeeds and (old self).has_kept_every_part() { @has_kept_every_part() }
+
+  // A target or a tolerance touches nothing that a signal or a delay is worked out from.
+  claim if read_statement(phrase, @rate) returns (:target(_) | :tolerance(_)) {
+    identical(self, Reader { ..old self, prescription: @prescription })
+  }
 
   statement = read_statement(phrase, @rate) catch problem {
     // A name that's refused still begins its branch, so that its blocks and its join aren't blamed.

@@ -21,6 +21,7 @@ pub fn read_statement(phrase: Phrase, rate: Rate) -> Statement {
   // However a filter is written, it isn't let through if it's tuned beyond half this rate.
   claim if succeeds and result is :block(:filter(tuned)) { tuned.tuning.hertz <= F64(rate) / 2.0 }
   claim if succeeds and result is :block(effect) { suits(effect, rate) }
+  claim if succeeds and result is :target(target) { target.hertz <= F64(rate) / 2.0 }
   claim if succeeds and not phrase.is_name {
     read_command(phrase) returns typed and is_as_typed(result, typed)
   }

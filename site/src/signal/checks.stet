@@ -44,6 +44,13 @@ pub fn Check.standing(self) -> Standing {
   claim (result == :not_judged) == (@level is :unknown)
   claim if @level is :silent { result == :too_weak }
 
+  // Rounding never passes a level that's clearly outside the tolerance, or fails one that's inside.
+  claim if @level is :of(level) {
+    gap = (level - @target.decibels).abs()
+    (if result == :met { gap <= @tolerance + 0.051 })
+      and (if gap <= @tolerance - 0.051 { result == :met })
+  }
+
   if @level is :unknown { return :not_judged }
   gap = @difference() else return :too_weak
   if gap.abs() <= @tolerance { :met } else if gap > 0.0 { :too_strong } else { :too_weak }
