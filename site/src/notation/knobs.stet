@@ -4,7 +4,7 @@ import ../signal/prescription { lowest_target }
 import ../signal/timing { Rate, half_rate }
 import ./amounts { Amount, Measure }
 import ./commands { Command, read_command }
-import ./phrases { phrases, span_at }
+import ./phrases { Span, phrases, span_at }
 import ./sketch { Sketch }
 import ./words { Word }
 
@@ -13,6 +13,12 @@ pub fn command_at(text: Str, cursor: Size) -> Command? {
   phrase = all[try span_at(all.map(it => it.span), text, cursor)]
   if phrase.is_name { return none }
   read_command(phrase) catch _ { return none }
+}
+
+// The target or the tolerance that the cursor touches.
+pub fn prescription_at(text: Str, cursor: Size) -> Span? {
+  command = try command_at(text, cursor)
+  if command.word is :target | :tolerance { command.span } else { none }
 }
 
 // The numbers that a knob can stop at, in rising order. None of them makes a mistake, which would

@@ -4,7 +4,7 @@ import ../signal/points { parts_with, sounds_like, upstream }
 import ../signal/prescription { Clash, Prescription }
 import ../signal/routes { count_routes, longest_name, most_bytes_of_names, most_routes }
 import ../signal/timing { Length, Rate, highest_rate }
-import ./knobs { command_at }
+import ./knobs { prescription_at }
 import ./nesting { Misplaced, Nesting }
 import ./phrases { Phrase, Problem, Span, phrases, span_at }
 import ./statements { read_statement, typed_rate }
@@ -229,7 +229,7 @@ pub type Point = input | after(Id)
 
 pub fn Sketch.point_at(self, text: Str, cursor: Size) -> Point {
   // A prescription is about the output, wherever it's written.
-  if command_at(text, cursor)?.word is some(:target | :tolerance) { return @output() }
+  if prescription_at(text, cursor) is not none { return @output() }
   if span_at(@spans, text, cursor) is some(id) { :after(id) } else { :input }
 }
 

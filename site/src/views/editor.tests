@@ -13,6 +13,13 @@ test "the plotted point follows the cursor, even past text that isn't ASCII" {
   expect heading(tab) == "Response at the input"
 }
 
+test "a target at the cursor is marked, until the pointer plots something else" {
+  tab = open_with("gain 1 dB\ninvert\ntarget 1k 0 dB")
+  expect tab.texts(css(".is-marked")).join("") == "target1k0dB"
+  tab.hover(css(".block", showing: "+1"))
+  expect tab.texts(css(".is-marked")).join("") == "gain1dB"
+}
+
 test "a filter beyond half the rate is refused until the rate is raised" {
   tab = open_with("rate 16k\nlowpass 9k")
   expect tab.texts(css(".problems li"))
