@@ -76,6 +76,22 @@ test "a six-band aid's late routes are counted, and then named" {
   expect verdict(tab) == "6 routes are over the budget of 5 ms (160 samples): {names.join(", ")}"
 }
 
+test "no late route's name is split across two lines" {
+  tab = open_with(six_bands.replace("budget 6 ms", "budget 5 ms"))
+  for width in [1280, 1180, 1080, 360] {
+    tab.resize(width, 800)
+    boxes = tab.bounding_boxes(css(".verdict .route"))
+    expect boxes.size == 6 and boxes.all(box => box.height < 24.0)
+    expect boxes[5].y > tab.bounding_box(css(".verdict")).y + 12.0
+  }
+}
+
+test "unless it's longer than a line" {
+  tab = open_with("budget 0 ms > split > {"very ".repeat(40)}late: delay 1 ms > join")
+  expect tab.bounding_box(css(".verdict .route")).height > 24.0
+  expect not tab.overflows_horizontally(css(".verdict"))
+}
+
 test "with as many routes as a sketch may have, every late one is named" {
   // A route's delay is its number, and its name spells that number in binary.
   weights = [512, 256, 128, 64, 32, 16, 8, 4, 2, 1]

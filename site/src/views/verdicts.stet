@@ -49,7 +49,10 @@ view OnBudget(routes: Routes, sketch: Sketch) {
       </span>
       some(budget) => <span class="danger">
         "{routes.late.size.with_noun("route is", "routes are")} over the budget of {budget_text(budget, sketch.rate)}: "
-        <b>{routes.late.map(route => route.name()).join(", ")}</b>
+        for i, route in routes.late key i {
+          <b class="route">{route.name()} if i < routes.late.size - 1 { "," }</b>
+          " "
+        }
       </span>
     }
   </p>
