@@ -58,6 +58,10 @@ table word_after_number(word: Str) -> Measure? {
   else                  => none
 }
 
+pub fn is_unit(word: Str) -> Bool {
+  word_before_number(word) is not none or word_after_number(word) is not none
+}
+
 // With `starts_in_hertz`, the first number needs no unit.
 pub fn amounts(words: [Token], starts_in_hertz: Bool) -> List<Amount> {
   var found = List<Amount>(), at = 0

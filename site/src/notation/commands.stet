@@ -5,15 +5,21 @@ import ../signal/filter { Decibels, Filter, Order, Quality, Shape, Slope, Tuning
 import ../signal/prescription { Target, Tolerance, lowest_target }
 import ../signal/timing { Length, Rate, Samples, Ticks, half_rate, time_places }
 import ./amounts { Amount, amounts, tokens }
+import ./names { name_given }
 import ./phrases { Phrase, Problem, Span }
 import ./words { Slot, Word, slot_for }
 
-pub data Command { word: Word, span: Span, amounts: Map<Slot, Amount> }
+// `name` is the one that a `let` gives.
+pub data Command { word: Word, name: Text?, span: Span, amounts: Map<Slot, Amount> }
 
 pub fn read_command(phrase: Phrase) -> Command {
   words = tokens(phrase)
   word = Word.from_name(words[0].text) else fail phrase.problem(unknown(words[0].text))
-  given = amounts(words[1..], slot_for(word, :hertz) is not none) catch problem {
+  name = name_given(words)
+  given = amounts(
+    words[1 + Int(name is not none)..],
+    slot_for(word, :hertz) is not none,
+  ) catch problem {
     fail Problem { ..problem, message: "{problem.message} Try “{word.example}”." }
   }
 
@@ -29,18 +35,20 @@ pub fn read_command(phrase: Phrase) -> Command {
     slots[slot] = amount
   }
 
-  Command { word, span: phrase.span, amounts: slots }
+  Command { word, name, span: phrase.span, amounts: slots }
 }
 
 fn unknown(typed: Str) -> Text {
-  fallback = Word.all.first_where(word => word.name.starts_with(typed.first_bytes(2)))
+  // "leak" is a branch's name without its colon, and not a misspelled "let".
+  fallback =
+    Word.all.first_where(word => word != :let and word.name.starts_with(typed.first_bytes(2)))
   match Word.all.first_where(word => word.name.starts_with(typed)) else fallback {
     some(word) => "“{typed}” isn't in the notation. Try “{word.example}”."
     none => "“{typed}” isn't in the notation. A branch's name ends in a colon."
   }
 }
 
-fn Command.needed(self, slot: Slot) -> Amount {
+pub fn Command.needed(self, slot: Slot) -> Amount {
   @amounts.get(slot) else fail Problem {
     span: @span,
     message: "This {@word.name} is unfinished. Try “{@word.example}”.",
@@ -102,6 +110,12 @@ pub fn Command.filter(self, shape: Shape, rate: Rate) -> Effect {
   }
 
   :filter(tuned)
+}
+
+// A named pitch has to suit a filter, whether or not one uses it.
+pub fn Command.pitch(self, rate: Rate) -> F64 {
+  _ = @filter(:lowpass, rate)
+  @needed(:size).number
 }
 
 pub fn Command.target(self, rate: Rate) -> Target {

@@ -8,6 +8,11 @@ pub fn sketch_of(text: Str) -> Sketch {
   }
 }
 
+pub fn problems(text: Str) -> List<Text> {
+  :refused(found) = read_sketch(text) else return []
+  found.map(problem => "{problem.span.line}: {problem.message}")
+}
+
 // A real aid, with a prescription that it misses.
 pub const six_bands = """
   rate 32 kHz

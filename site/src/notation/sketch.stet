@@ -7,6 +7,7 @@ import ../signal/timing { Length, Rate, highest_rate }
 import ./knobs { prescription_at }
 import ./nesting { Misplaced, Nesting }
 import ./phrases { Phrase, Problem, Span, phrases, span_at }
+import ./pitches { Pitches, pitches_in }
 import ./statements { read_statement, typed_rate }
 
 const usual_rate = 16_000
@@ -19,6 +20,7 @@ pub type Sketch {
   pub readonly rate: Rate,
   pub readonly budget: Length?,
   pub readonly prescription: Prescription,
+  pub readonly pitches: Pitches,
   pub readonly stages: List<Stage>,
   pub readonly spans: List<Span>,
 }
@@ -33,21 +35,25 @@ pub type Reading = accepted(Sketch) | refused(List<Problem>)
 
 pub fn read_sketch(text: Str) -> Reading {
   claim if result is :accepted(sketch) {
-    every phrase in phrases(text) { agrees(phrase, sketch.rate, sketch.budget) }
+    every phrase in phrases(text) { agrees(phrase, sketch.rate, sketch.pitches, sketch.budget) }
   }
 
   // No route is held to a budget that nobody typed.
   claim if result is :accepted(sketch) and sketch.budget is not none {
-    any phrase in phrases(text) { read_statement(phrase, sketch.rate) returns :budget(_) }
+    any phrase in phrases(text) {
+      read_statement(phrase, sketch.rate, sketch.pitches) returns :budget(_)
+    }
   }
 
   // Every target and tolerance that's typed is in the prescription, and nothing else is.
   claim if result is :accepted(sketch) {
-    every phrase in phrases(text) { is_prescribed(phrase, sketch.rate, sketch.prescription) }
+    every phrase in phrases(text) {
+      is_prescribed(phrase, sketch.rate, sketch.pitches, sketch.prescription)
+    }
   }
 
   claim if result is :accepted(sketch) {
-    is_all_typed(sketch.prescription, phrases(text), sketch.rate)
+    is_all_typed(sketch.prescription, phrases(text), sketch.rate, sketch.pitches)
   }
 
   all = phrases(text)
@@ -55,24 +61,28 @@ pub fn read_sketch(text: Str) -> Reading {
     return :refused([extra.problem("A sketch has at most {most_phrases} parts.")])
   }
 
-  var reader = Reader { rate: rate_in(all) }
+  var reader = Reader { rate: rate_in(all), pitches: pitches_in(all) }
   for i, phrase in all {
     // The prover finds this first one by itself, but it shows why `finish` may be called.
     invariant reader.has_kept_every_part()
     invariant if reader.problems.is_empty() {
-      every earlier in all[..i] { agrees(earlier, reader.rate, reader.budget) }
+      every earlier in all[..i] { agrees(earlier, reader.rate, reader.pitches, reader.budget) }
     }
 
     invariant if reader.problems.is_empty() and gives_rate(all[..i]) { reader.has_rate }
     invariant if reader.budget is not none {
-      any earlier in all[..i] { read_statement(earlier, reader.rate) returns :budget(_) }
+      any earlier in all[..i] {
+        read_statement(earlier, reader.rate, reader.pitches) returns :budget(_)
+      }
     }
 
     invariant if reader.problems.is_empty() {
-      every earlier in all[..i] { is_prescribed(earlier, reader.rate, reader.prescription) }
+      every earlier in all[..i] {
+        is_prescribed(earlier, reader.rate, reader.pitches, reader.prescription)
+      }
     }
 
-    invariant is_all_typed(reader.prescription, all[..i], reader.rate)
+    invariant is_all_typed(reader.prescription, all[..i], reader.rate, reader.pitches)
 
     reader.add(phrase) catch failure {
       reader.problems.push(match failure {
@@ -87,8 +97,8 @@ pub fn read_sketch(text: Str) -> Reading {
 }
 
 // Whether a phrase reads with no mistake at this rate, and gives no other rate or budget.
-pub spec fn agrees(phrase: Phrase, rate: Rate, budget: Length?) -> Bool {
-  read_statement(phrase, rate) returns statement and match statement {
+pub spec fn agrees(phrase: Phrase, rate: Rate, pitches: Pitches, budget: Length?) -> Bool {
+  read_statement(phrase, rate, pitches) returns statement and match statement {
     :rate(typed) => rate == typed
     :budget(typed) => budget == typed
     else => true
@@ -96,22 +106,32 @@ pub spec fn agrees(phrase: Phrase, rate: Rate, budget: Length?) -> Bool {
 }
 
 // Whether the prescription has the target or the tolerance that this phrase gives, if any.
-pub spec fn is_prescribed(phrase: Phrase, rate: Rate, prescription: Prescription) -> Bool {
-  read_statement(phrase, rate) returns statement and match statement {
+pub spec fn is_prescribed(
+  phrase: Phrase,
+  rate: Rate,
+  pitches: Pitches,
+  prescription: Prescription,
+) -> Bool {
+  read_statement(phrase, rate, pitches) returns statement and match statement {
     :target(typed) => prescription.targets.has(typed)
     :tolerance(typed) => prescription.typed_tolerance == typed
     else => true
   }
 }
 
-pub spec fn is_all_typed(prescription: Prescription, all: [Phrase], rate: Rate) -> Bool {
+pub spec fn is_all_typed(
+  prescription: Prescription,
+  all: [Phrase],
+  rate: Rate,
+  pitches: Pitches,
+) -> Bool {
   (every target in prescription.targets {
     any phrase in all {
-      read_statement(phrase, rate) returns :target(typed) and typed == target
+      read_statement(phrase, rate, pitches) returns :target(typed) and typed == target
     }
   })
     and (prescription.typed_tolerance is none
-      or any phrase in all { read_statement(phrase, rate) returns :tolerance(_) })
+      or any phrase in all { read_statement(phrase, rate, pitches) returns :tolerance(_) })
 }
 
 // The rate governs the whole sketch, even the lines above it.
@@ -135,6 +155,7 @@ spec fn gives_rate(all: [Phrase]) -> Bool {
 
 type Reader {
   rate: Rate,
+  pitches: Pitches,
   has_rate: Bool = false,
   budget: Length? = none,
   prescription: Prescription = Prescription(),
@@ -154,11 +175,11 @@ fn Reader.add(edit self, phrase: Phrase) {
   claim if succeeds and (old self).has_kept_every_part() { @has_kept_every_part() }
 
   // A target or a tolerance touches nothing that a signal or a delay is worked out from.
-  claim if read_statement(phrase, @rate) returns (:target(_) | :tolerance(_)) {
+  claim if read_statement(phrase, @rate, @pitches) returns (:target(_) | :tolerance(_)) {
     identical(self, Reader { ..old self, prescription: @prescription })
   }
 
-  statement = read_statement(phrase, @rate) catch problem {
+  statement = read_statement(phrase, @rate, @pitches) catch problem {
     // A name that's refused still begins its branch, so that its blocks and its join aren't blamed.
     if phrase.is_name and not phrase.text.is_empty() {
       @nesting.branch(@new_id(phrase), phrase.text) catch _ { fail problem }
@@ -174,6 +195,7 @@ fn Reader.add(edit self, phrase: Phrase) {
     :budget(length) => @budget = length
     :target(target) => @prescription.add(target)
     :tolerance(tolerance) => @prescription.set_tolerance(tolerance)
+    :pitch(_, _) => {}
     :split => @nesting.split(@new_id(phrase))
     :branch(name) => @nesting.branch(@new_id(phrase), name)
     :join => @nesting.join(@new_id(phrase))
@@ -206,6 +228,7 @@ fn Reader.finish(edit self) -> Reading {
     rate: @rate,
     budget: @budget,
     prescription: @prescription,
+    pitches: @pitches,
     stages: @nesting.stages,
     spans: @spans,
   })

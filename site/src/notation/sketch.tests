@@ -2,12 +2,7 @@ import random
 import ../examples { Example }
 import ../signal/filter { Shape }
 import ../signal/routes { find_routes }
-import ./reading { sketch_of }
-
-fn problems(text: Str) -> List<Text> {
-  :refused(found) = read_sketch(text) else return []
-  found.map(problem => "{problem.span.line}: {problem.message}")
-}
+import ./reading { problems, sketch_of }
 
 fn routes_in(text: Str) -> List<Text> {
   sketch = sketch_of(text)
@@ -79,6 +74,7 @@ test "a name that begins like a block is the only mistake on its line" {
     "split-band aid:",
     "aid: target 1k 6 dB leak:",
     "tolerance 2:",
+    "aid: let edge 1k leak:",
   )
   expect problems("split\n{line}\njoin") == [
     "2: This name begins like a block. A “>” or a line break may be missing, or else the branch needs another name.",
@@ -169,7 +165,7 @@ test "an accepted sketch's routes have at most a megabyte of names, and short na
 
 const pieces = [
   "split\n", "join\n", "a:", "b:", ":", "delay ", "lowpass ", "rate ", "9", "-", ".", "k", "ms",
-  " q ", "target 1k ", "tolerance ", "dB", "é", "#", ">", "\n",
+  " q ", "target 1k ", "tolerance ", "let ", "a ", "dB", "é", "#", ">", "\n",
 ]
 
 test "any jumble of the notation is read or refused, with spans that are in the text" (

@@ -1,10 +1,11 @@
-// What one phrase says, apart from the phrases round it.
+// What one phrase says, given the sketch's rate and its named pitches.
 import ../signal/chain { Effect, suits }
 import ../signal/prescription { Target, Tolerance }
 import ../signal/timing { Length, Rate }
 import ./amounts { tokens }
 import ./commands { Command, read_command }
 import ./phrases { Phrase }
+import ./pitches { Pitches, new_name }
 import ./words { Word }
 
 pub type Statement =
@@ -12,12 +13,13 @@ pub type Statement =
   | budget(Length)
   | target(Target)
   | tolerance(Tolerance)
+  | pitch(name: Text, hertz: F64)
   | split
   | branch(Text)
   | join
   | block(Effect)
 
-pub fn read_statement(phrase: Phrase, rate: Rate) -> Statement {
+pub fn read_statement(phrase: Phrase, rate: Rate, pitches: Pitches) -> Statement {
   // However a filter is written, it isn't let through if it's tuned beyond half this rate.
   claim if succeeds and result is :block(:filter(tuned)) { tuned.tuning.hertz <= F64(rate) / 2.0 }
   claim if succeeds and result is :block(effect) { suits(effect, rate) }
@@ -38,6 +40,7 @@ pub fn read_statement(phrase: Phrase, rate: Rate) -> Statement {
     :budget => :budget(command.length())
     :target => :target(command.target(rate))
     :tolerance => :tolerance(command.tolerance())
+    :let => :pitch(new_name(command, pitches), command.pitch(rate))
     :split => :split
     :join => :join
     :gain => :block(command.gain())
@@ -85,8 +88,8 @@ pub fn typed_rate(phrase: Phrase) -> Rate? {
   command.rate() catch _ { return none }
 }
 
-// No filter is retuned to make it fit, and no delay, budget, rate, target or tolerance is altered
-// or passed over.
+// No filter is retuned to make it fit, and no delay, budget, rate, target, tolerance or named pitch
+// is altered or passed over.
 pub spec fn is_as_typed(statement: Statement, command: Command) -> Bool {
   number = command.amounts.get(:size)?.number
   match statement {
@@ -97,6 +100,7 @@ pub spec fn is_as_typed(statement: Statement, command: Command) -> Bool {
       and number == target.hertz
       and command.amounts.get(:height)?.number == target.decibels
     :tolerance(tolerance) => command.word == :tolerance and number == tolerance
+    :pitch(name, hertz) => command.word == :let and command.name == name and number == hertz
     :block(:delay(_, length)) =>
       command.word == :delay and command.length() returns typed and length == typed
     :block(:filter(tuned)) =>

@@ -1,9 +1,13 @@
 import ../signal/building { nanoseconds }
 import ../signal/filter { Tuning }
 import ./phrases { phrases }
+import ./pitches { pitches_in }
 import ./words { Word }
 
-fn said(text: Str) -> Statement { read_statement(phrases(text)[0], 16_000) }
+fn said(text: Str) -> Statement {
+  all = phrases(text)
+  read_statement(all[0], 16_000, pitches_in(all))
+}
 
 fn tuning(text: Str) -> Tuning? {
   if said(text) is :block(:filter(tuned)) { tuned.tuning } else { none }
@@ -20,7 +24,8 @@ test "each word's example reads, and a filter has the shape that it names" (word
 }
 
 test "no phrase can pass for the start of a name, however it's spaced" (word: Word) {
-  for phrase in [Text(word.example), word.example.replace(" ", "")] {
+  // A pitch's name has to be set off by spaces.
+  for phrase in [Text(word.example), word.example.replace(" ", "").replace("edge", " edge ")] {
     for gap in [" ", "\t", "\r", "\u{c}"] { expect complaint("{phrase}{gap}leak:").contains("“>”") }
   }
 }
@@ -31,6 +36,8 @@ test "amounts reach their places" {
   expect said(each("target 2.5k -3 dB", "TARGET -3dB 2500Hz", "target 2500 -3 dB"))
     == :target(Target { hertz: 2500.0, decibels: -3.0 })
   expect said("tolerance 2.5 dB") == :tolerance(2.5)
+  expect said(each("let edge 1.5 kHz", "LET Edge 1500", "let\tedge\t1.5k"))
+    == :pitch("edge", 1500.0)
   expect said("gain -6 dB") == :block(:gain(-6.0))
   expect said("gain -1x") == :block(:scale(-1.0))
   expect said("delay 0.1 ms") == :block(:delay(2, nanoseconds(100_000)))
@@ -80,7 +87,7 @@ test "a filter may be tuned up to half the rate, and no further" {
 
 test "the two pitches in a refusal read back as the typed one and the limit" (rate: Rate) {
   hertz = F64(rate) / 2.0 + 10.0.powi(each(-10..=4))
-  _ = read_statement(phrases("notch {hertz}")[0], rate) catch problem {
+  _ = read_statement(phrases("notch {hertz}")[0], rate, Map()) catch problem {
     words = problem.message.replace(",", "").split(' ').list().map(word => Text(word))
     for (at, wanted) in [(1, hertz), (5, F64(rate) / 2.0)] {
       expect "{words[at]}e{if words[at + 1] == "kHz" { 3 } else { 0 }}".to_float() == wanted
@@ -96,6 +103,7 @@ test "a mistake gets a sentence that helps" {
   expect complaint("lowsh") == "“lowsh” isn't in the notation. Try “lowshelf 500 Hz -6 dB”."
   expect complaint("dealy 2 ms") == "“dealy” isn't in the notation. Try “delay 2 ms”."
   expect complaint("vent") == "“vent” isn't in the notation. A branch's name ends in a colon."
+  expect complaint("leak") == "“leak” isn't in the notation. A branch's name ends in a colon."
   expect complaint("delay 5") == "5 needs a unit that fits. Try “delay 2 ms”."
   expect complaint("peak 1k") == "This peak is unfinished. Try “peak 2.7 kHz 12 dB q 2”."
   expect complaint("notch 1k order 3") == "“notch” takes no order. Try “notch 3 kHz q 8”."
@@ -125,6 +133,7 @@ test "each range includes its ends, and nothing past them" {
     ("delay _ ms", "0 10000", "-0.000001 10000.000001"),
     ("budget _ samples", "0 1920000", "-1 1920001 0.5"),
     ("lowpass _", "1 8000", "0.999 8000.001"),
+    ("let edge _", "1 8000", "0.999 8000.001 -5"),
     ("target _ Hz 0 dB", "100 8000", "99.999 8000.001"),
     ("target 1k _ dB", "-120 120", "-120.01 120.01"),
     ("tolerance _ dB", "0.1 40", "0.099 40.01 -3"),

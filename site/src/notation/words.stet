@@ -20,6 +20,7 @@ pub table Word | example: Str             | meaning: Str {
   peak         | "peak 2.7 kHz 12 dB q 2" | "Lifts or cuts one band."
   lowshelf     | "lowshelf 500 Hz -6 dB"  | "Lifts or cuts all that's below."
   highshelf    | "highshelf 2 kHz 9 dB"   | "Lifts or cuts all that's above."
+  let          | "let edge 750 Hz"        | "Names a pitch, which any filter can then take, as in “lowpass edge lr4”."
 }
 
 // An amount fills one of three slots, and a phrase can't fill a slot twice.
@@ -28,11 +29,11 @@ pub type Slot = size | height | slope
 pub table slot_for(word: Word, measure: Measure) -> Slot? {
   :budget or :delay                   | :milliseconds or :samples => :size
   :gain                               | :decibels or :factor      => :size
-  :rate                               | :hertz                    => :size
+  :rate or :let                       | :hertz                    => :size
   :target                             | :hertz                    => :size
   :target                             | :decibels                 => :height
   :tolerance                          | :decibels                 => :size
-  :target or :tolerance               | _                         => none
+  :target or :tolerance or :let       | _                         => none
   :rate or :budget or :split or :join | _                         => none
   :gain or :invert or :mute or :delay | _                         => none
   _                                   | :hertz                    => :size

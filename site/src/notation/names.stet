@@ -1,0 +1,33 @@
+// Finds the name of a pitch among a phrase's tokens, where it comes straight after the word.
+import ./amounts { Token, is_unit }
+import ./phrases { Problem, Span }
+import ./words { Word }
+
+const longest_name = 20
+
+fn why_not_a_name(text: Str) -> Text? {
+  if text.size > longest_name or not text.bytes.all(byte => byte is 'a'..='z') {
+    return "A pitch's name is one to {longest_name} letters from a to z. Try “{Word.let.example}”."
+  }
+
+  if Word.from_name(text) is not none or is_unit(text) {
+    return "“{text}” is part of the notation, so it can't name a pitch."
+  }
+
+  none
+}
+
+// The name that a `let` gives.
+pub fn name_given(words: [Token]) -> Text? {
+  [first, name, ..] = words else return none
+  if first.text != Word.let.name { return none }
+
+  // A token ends at a digit, but "let f1" isn't meant as 1 Hz.
+  runs_on = words.get(2) is some(next) and next.span.start == name.span.end
+  if why_not_a_name(if runs_on { "{name.text}{words[2].text}" } else { name.text })
+      is some(message) {
+    fail Problem { span: name.span, message }
+  }
+
+  name.text
+}
