@@ -21,7 +21,17 @@ fn Way.summary(self) -> Text {
 // The routes that reach the end of a phrase. A join also has those of each of its branches.
 type Stop { start: Size, cursor: Size, ways: List<Way>, branches: List<List<Way>> }
 
-type Draft { rng: Rng, rate: Int, hertz: F64, text: Text = "", stops: List<Stop> = [] }
+// Filters may use each of the `pitches`, by the name that has the same index.
+type Draft {
+  rng: Rng,
+  rate: Int,
+  hertz: F64,
+  pitches: List<Int> = [],
+  text: Text = "",
+  stops: List<Stop> = [],
+}
+
+const pitch_names = ["edge", "Canal", "e"]
 
 // Returns the routes that reach the output too.
 fn drafted(seed: u32) -> (Draft, List<Way>) {
@@ -29,10 +39,20 @@ fn drafted(seed: u32) -> (Draft, List<Way>) {
   rate = [8000, 11_025, 20_000, 44_100, 192_000][rng.below(5)]
   hertz = F64(rate) * (0.01 + 0.48 * rng.float())
   var draft = Draft { rng, rate, hertz }
+  draft.pitches = pitch_names.map(_ => draft.choose_pitch())
+  draft.name_pitch(0)
   first = draft.chain([Way {}], 3)
   draft.text.add("rate {rate}\n")
+  draft.name_pitch(1)
   ways = draft.chain(first, 3)
+  draft.name_pitch(2)
   (draft, ways)
+}
+
+fn Draft.choose_pitch(edit self) -> Int { @rate / 50 + @rng.below(@rate * 45 / 100) }
+
+fn Draft.name_pitch(edit self, index: Int) {
+  @text.add("let {pitch_names[index].upper_ascii()} {@pitches[index]}\n")
 }
 
 fn Draft.write(edit self, phrase: Str, ways: [Way], branches: [List<Way>] = []) {
@@ -83,7 +103,9 @@ fn Draft.block(edit self, entering: [Way]) -> List<Way> {
 fn Draft.choose_block(edit self) -> (Text, Complex, Int) {
   one = Complex { re: 1.0 }
   (amount, count) = (F64(@rng.below(49) - 24) / 4.0, @rng.below(400))
-  pitch = @rate / 50 + @rng.below(@rate * 45 / 100)
+  index = @rng.below(2 * pitch_names.size)
+  name = pitch_names.get(index)
+  pitch = if name is none { @choose_pitch() } else { @pitches[index] }
   (tuned, tone) = (F64(pitch) / F64(@rate), @hertz / F64(@rate))
   match @rng.below(16) {
     0 => ("mute", one * 0.0, 0)
@@ -93,15 +115,17 @@ fn Draft.choose_block(edit self) -> (Text, Complex, Int) {
     7..=8 => ("delay {count} samples", one, count)
     9..=11 => ("delay {F64(count) / 40.0} ms", one, (count * @rate + 20_000) / 40_000)
     12 => (
-      "highpass {pitch} order {count % 8 + 1}",
+      "highpass {name else "{pitch}"} order {count % 8 + 1}",
       from_poles(:highpass, tuned, count % 8 + 1, tone),
       0,
     )
     else => {
-      (shape, q) = (Shape.all[@rng.below(Shape.all.size)], F64(count + 10) / 100.0)
+      (shape, has_q) = (Shape.all[@rng.below(Shape.all.size)], @rng.chance(0.7))
+      q = if has_q { F64(count + 10) / 100.0 } else { 0.5.sqrt() }
+      typed_q: Text = if has_q { " q {q}" } else { "" }
       height: Text = if shape is :peak | :lowshelf | :highshelf { " {amount} dB" } else { "" }
       (
-        "{shape.name} {F64(pitch) / 1000.0} kHz q {q}{height}",
+        "{shape.name} {name else "{F64(pitch) / 1000.0} kHz"}{typed_q}{height}",
         cookbook(shape, tuned, q, amount, tone),
         0,
       )

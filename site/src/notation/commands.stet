@@ -5,21 +5,20 @@ import ../signal/filter { Decibels, Filter, Order, Quality, Shape, Slope, Tuning
 import ../signal/prescription { Target, Tolerance, lowest_target }
 import ../signal/timing { Length, Rate, Samples, Ticks, half_rate, time_places }
 import ./amounts { Amount, amounts, tokens }
-import ./names { name_given }
+import ./names { name_given, name_used }
 import ./phrases { Phrase, Problem, Span }
 import ./words { Slot, Word, slot_for }
 
-// `name` is the one that a `let` gives.
+// `name` is the one that a `let` gives, or that a filter uses.
 pub data Command { word: Word, name: Text?, span: Span, amounts: Map<Slot, Amount> }
 
 pub fn read_command(phrase: Phrase) -> Command {
   words = tokens(phrase)
   word = Word.from_name(words[0].text) else fail phrase.problem(unknown(words[0].text))
-  name = name_given(words)
-  given = amounts(
-    words[1 + Int(name is not none)..],
-    slot_for(word, :hertz) is not none,
-  ) catch problem {
+  used = name_used(words)
+  name = if word == :let { name_given(words) } else { used }
+  starts_in_hertz = slot_for(word, :hertz) is not none and used is none
+  given = amounts(words[1 + Int(name is not none)..], starts_in_hertz) catch problem {
     fail Problem { ..problem, message: "{problem.message} Try “{word.example}”." }
   }
 
@@ -28,6 +27,10 @@ pub fn read_command(phrase: Phrase) -> Command {
     slot = slot_for(word, amount.measure) else fail amount.problem(
       "“{word.name}” takes no {amount.measure.noun}. Try “{word.example}”."
     )
+    if slot == :size and used is not none {
+      fail amount.problem("This {word.name} already has its frequency.")
+    }
+
     if slots.get(slot) is some(earlier) {
       fail amount.problem("This {word.name} already has its {earlier.measure.noun}.")
     }

@@ -1,4 +1,5 @@
 // Finds the name of a pitch among a phrase's tokens, where it comes straight after the word.
+import ../signal/filter { Shape }
 import ./amounts { Token, is_unit }
 import ./phrases { Problem, Span }
 import ./words { Word }
@@ -30,4 +31,11 @@ pub fn name_given(words: [Token]) -> Text? {
   }
 
   name.text
+}
+
+// The name that a filter has in place of its pitch.
+pub fn name_used(words: [Token]) -> Text? {
+  [first, name, ..] = words else return none
+  is_filter = Shape.from_name(first.text) is not none
+  if is_filter and why_not_a_name(name.text) is none { name.text } else { none }
 }

@@ -3,6 +3,7 @@ import ./amounts { Amount, tokens }
 import ./commands { Command, read_command }
 import ./names { name_given }
 import ./phrases { Phrase, Problem }
+import ./words { Slot }
 
 // What the first `let` for a name says. The amount keeps its place in that `let`.
 pub type Definition = pitch(Amount) | mistake(Problem)
@@ -34,4 +35,22 @@ pub fn new_name(command: Command, pitches: Pitches) -> Text {
   name = command.name else panic("a let has a name before its pitch")
   if pitches.get(name) is some(:pitch(first)) and first == pitch { return name }
   fail Problem { span: command.span, message: "There's already a pitch named “{name}”." }
+}
+
+// A filter that uses a name takes the amount from that name's `let`, or else that `let`'s mistake.
+pub fn with_pitch(take command: Command, pitches: Pitches) -> Command {
+  if command.word == :let { return command }
+  name = command.name else return command
+  match pitches.get(name) {
+    some(:pitch(pitch)) => {
+      var amounts = Map.of_pairs([(Slot.size, pitch)])
+      for slot, amount in command.amounts { amounts[slot] = amount }
+      Command { ..command, amounts }
+    }
+    some(:mistake(problem)) => fail problem
+    none => fail Problem {
+      span: command.span,
+      message: "No pitch is named “{name}”. Add a line such as “let {name} 750 Hz”.",
+    }
+  }
 }

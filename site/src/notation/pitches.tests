@@ -1,3 +1,5 @@
+import ../signal/chain { Effect }
+import ../signal/filter { Shape }
 import ./reading { problems, sketch_of }
 import ./words { Word }
 
@@ -43,4 +45,67 @@ test "it isn't a word or a unit of the notation" {
     expect problems("let {name.upper_ascii()} 500")
       == ["1: “{name}” is part of the notation, so it can't name a pitch."]
   }
+}
+
+fn effects(text: Str) -> List<Effect> {
+  sketch_of(text).stages
+    .filter_map(stage => if stage is :block(it) { some(it.effect) } else { none })
+}
+
+test "any filter takes a name in place of its pitch, with the let above it or below" (
+  shape: Shape,
+) {
+  rest = if shape is :peak | :lowshelf | :highshelf { "q 2 -6 dB" } else { "q 2" }
+  name = each("edge", "EDGE", "inf")
+  filter: Text = "{shape.name} {name} {rest}"
+  definition: Text = "let {name.lower_ascii()} 8.05 kHz"
+  text: Text = each("{definition}\n{filter}", "{filter}\n{definition}")
+  expect effects("rate 32k > let other 2k\n{text}")
+    == effects("rate 32k > {shape.name} 8.05 kHz {rest}")
+}
+
+test "a name goes straight after a filter's word, and nowhere else" {
+  (line, problem) = each(
+    ("lowpass edge", "No pitch is named “edge”. Add a line such as “let edge 750 Hz”."),
+    ("lowpass a kHz", "“khz” can't be read here. Try “lowpass 1 kHz”."),
+    ("lowpass lr4 a", "“a” can't be read here. Try “lowpass 1 kHz”."),
+    ("lowpass a a", "“a” can't be read here. Try “lowpass 1 kHz”."),
+    ("lowpass a 2 kHz", "This lowpass already has its frequency."),
+    ("lowpass a 500", "500 needs a unit that fits. Try “lowpass 1 kHz”."),
+    ("target a 3 dB", "“a” can't be read here. Try “target 2 kHz 22 dB”."),
+    ("delay a", "“a” can't be read here. Try “delay 2 ms”."),
+    ("rate a", "“a” can't be read here. Try “rate 16 kHz”."),
+  )
+  expect problems("let a 1k\n{line}") == ["2: {problem}"]
+}
+
+test "a unit after a filter's word still isn't a name" {
+  expect effects("lowpass lr4 1k > notch q 2 1k > allpass order 1 1k")
+    == effects("lowpass 1k lr4 > notch 1k q 2 > allpass 1k order 1")
+}
+
+test "a name can't tune a filter beyond half the rate, wherever that's typed" {
+  expect problems("notch edge\nlet edge 24 kHz\nrate 48k") == []
+  expect problems("notch edge\nlet edge 4.001 kHz\nrate 8k")
+    == ["2: Refused: 4.001 kHz is beyond 4 kHz, which is half the sample rate."]
+}
+
+test "a mistake in a let is blamed once, and not on the filters that use it" {
+  definition: Text = "let edge {each("", "6 dB", "9 kHz", "0")}"
+  alone = problems("\n{definition}")
+  expect alone.size == 1 and problems("lowpass edge\n{definition}\nhighpass edge") == alone
+}
+
+test "a filter with a named pitch can't pass for the start of a branch's name" (shape: Shape) {
+  for gap in [" ", "\t", "\r", " \u{c} "] {
+    expect problems("split\nlow: {shape.name} Edge{gap}high:\njoin\nlet edge 1k") == [
+      "2: This name begins like a block. A “>” or a line break may be missing, or else the branch needs another name.",
+    ]
+  }
+}
+
+test "but a name that hides no filter is still a name" {
+  expect problems("split > lowpass edge high: let it through: let: join") == []
+  expect problems("let edge 1k > split > edge: notch edge: lowpass edgy band: gain edge up: join")
+    == []
 }

@@ -85,11 +85,14 @@ pub fn read_sketch(text: Str) -> Reading {
     invariant is_all_typed(reader.prescription, all[..i], reader.rate, reader.pitches)
 
     reader.add(phrase) catch failure {
-      reader.problems.push(match failure {
+      found = match failure {
         Problem(problem) => problem
         Misplaced(reason) => phrase.problem(reason.message)
         Clash(reason) => phrase.problem(reason.message)
-      })
+      }
+
+      // A mistake in a `let` is met again at each filter that uses it.
+      if not reader.problems.has(found) { reader.problems.push(found) }
     }
   }
 

@@ -4,8 +4,9 @@ import ../signal/prescription { Target, Tolerance }
 import ../signal/timing { Length, Rate }
 import ./amounts { tokens }
 import ./commands { Command, read_command }
+import ./names { name_used }
 import ./phrases { Phrase }
-import ./pitches { Pitches, new_name }
+import ./pitches { Pitches, new_name, with_pitch }
 import ./words { Word }
 
 pub type Statement =
@@ -25,16 +26,16 @@ pub fn read_statement(phrase: Phrase, rate: Rate, pitches: Pitches) -> Statement
   claim if succeeds and result is :block(effect) { suits(effect, rate) }
   claim if succeeds and result is :target(target) { target.hertz <= F64(rate) / 2.0 }
   claim if succeeds and not phrase.is_name {
-    read_command(phrase) returns typed and is_as_typed(result, typed)
+    with_pitch(read_command(phrase), pitches) returns typed and is_as_typed(result, typed)
   }
 
   claim if succeeds {
     typed_rate(phrase) == if result is :rate(given) { some(given) } else { none }
   }
 
-  if phrase.is_name { return :branch(read_name(phrase)) }
+  if phrase.is_name { return :branch(read_name(phrase, pitches)) }
 
-  command = read_command(phrase)
+  command = with_pitch(read_command(phrase), pitches)
   match command.word {
     :rate => :rate(command.rate())
     :budget => :budget(command.length())
@@ -61,7 +62,7 @@ pub fn read_statement(phrase: Phrase, rate: Rate, pitches: Pitches) -> Statement
   }
 }
 
-fn read_name(phrase: Phrase) -> Text {
+fn read_name(phrase: Phrase, pitches: Pitches) -> Text {
   // Names that differ only in their spacing would look the same on the page.
   name = phrase.text.words().list().join(" ")
   if name.is_empty() {
@@ -69,9 +70,14 @@ fn read_name(phrase: Phrase) -> Text {
   }
 
   // With no ">" after it, a block runs into the next name, and would be quietly lost.
-  word = Word.from_name(tokens(Phrase { ..phrase, text: name })[0].text) else return name
+  words = tokens(Phrase { ..phrase, text: name })
+  word = Word.from_name(words[0].text) else return name
+  spaces = name.bytes.count(byte => byte == ' ')
   stands_alone = word is :split | :join | :invert | :mute
-  if name.bytes.any(byte => byte.is_digit()) or (stands_alone and name.has(' ')) {
+  is_tuned = name_used(words) is some(used) and pitches.has(used)
+  if name.bytes.any(byte => byte.is_digit())
+      or (stands_alone and spaces > 0)
+      or (is_tuned and spaces > 1) {
     fail phrase.problem(
       "This name begins like a block. A “>” or a line break may be missing, or else the branch needs another name."
     )
