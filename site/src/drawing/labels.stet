@@ -1,7 +1,7 @@
 // What blocks and points are called on the page.
 import ../figures
 import ../notation/sketch { Point, Sketch }
-import ../signal/chain { Effect, Id, Stage }
+import ../signal/chain { Block, Effect, Id, Stage }
 import ../signal/filter { Tuning }
 import ../signal/prescription { Prescription }
 import ../signal/timing { Rate }
@@ -17,8 +17,8 @@ pub fn title(effect: Effect) -> Text {
 }
 
 // A block's settings, with the main one first. A delay gives the time that it really takes.
-pub fn settings(effect: Effect, rate: Rate) -> List<Text> {
-  match effect {
+pub fn settings(block: Block, rate: Rate) -> List<Text> {
+  match block.effect {
     :gain(decibels) => ["{figures.signed(decibels, 3)} dB"]
     :scale(factor) => ["× {figures.plain(factor, 6)}"]
     :invert | :mute => []
@@ -29,12 +29,13 @@ pub fn settings(effect: Effect, rate: Rate) -> List<Text> {
         if typed.is_whole_samples(rate) { time } else { "rounded to {time}" },
       ]
     }
-    :filter(tuned) => filter_settings(tuned.tuning)
+    :filter(tuned) => filter_settings(tuned.tuning, block.pitch_name)
   }
 }
 
-fn filter_settings(tuning: Tuning) -> List<Text> {
-  var parts: List<Text> = [figures.hertz(tuning.hertz)]
+fn filter_settings(tuning: Tuning, pitch_name: Text?) -> List<Text> {
+  pitch = figures.hertz(tuning.hertz)
+  var parts: List<Text> = [if pitch_name is some(name) { "{name} {pitch}" } else { pitch }]
   if tuning.shape is :peak | :lowshelf | :highshelf {
     parts.push("{figures.signed(tuning.decibels, 3)} dB")
   }

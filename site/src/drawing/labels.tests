@@ -10,7 +10,7 @@ test "a point is named by its part and its branches" {
 
 fn settings_of(text: Str) -> Text {
   [:block(block)] = sketch_of(text).stages else panic("that isn't one block")
-  settings(block.effect, 16_000).join(", ")
+  settings(block, 16_000).join(", ")
 }
 
 expect settings_of("delay 1 ms") == "16 samples, 1 ms"
@@ -22,3 +22,4 @@ expect settings_of("highpass 500 lr8") == "500 Hz, lr8"
 expect settings_of("allpass 500 order 3") == "500 Hz, order 3"
 expect settings_of("lowshelf 500 4 dB") == "500 Hz, +4 dB"
 expect settings_of("highshelf 2k -4 dB q 0.5") == "2 kHz, −4 dB, q 0.5"
+expect settings_of("peak Canal 12 dB q 2 > let canal 2700") == "canal 2.7 kHz, +12 dB, q 2"

@@ -79,7 +79,7 @@ fn Layout.add_chain(edit self, sketch: Sketch, stages: [Stage], from: Int) -> In
 }
 
 fn Layout.add_block(edit self, sketch: Sketch, block: Block, from: Int) -> Int {
-  settings = labels.settings(block.effect, sketch.rate)
+  settings = labels.settings(block, sketch.rate)
   var lines: List<Text> = [labels.title(block.effect)]
   if settings.size > 0 { lines.push(settings[0]) }
   if settings.size > 1 { lines.push(settings[1..].join(", ")) }

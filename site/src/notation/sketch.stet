@@ -4,7 +4,9 @@ import ../signal/points { parts_with, sounds_like, upstream }
 import ../signal/prescription { Clash, Prescription }
 import ../signal/routes { count_routes, longest_name, most_bytes_of_names, most_routes }
 import ../signal/timing { Length, Rate, highest_rate }
+import ./amounts { tokens }
 import ./knobs { prescription_at }
+import ./names { name_used }
 import ./nesting { Misplaced, Nesting }
 import ./phrases { Phrase, Problem, Span, phrases, span_at }
 import ./pitches { Pitches, pitches_in }
@@ -203,7 +205,7 @@ fn Reader.add(edit self, phrase: Phrase) {
     :branch(name) => @nesting.branch(@new_id(phrase), name)
     :join => @nesting.join(@new_id(phrase))
     :block(effect) =>
-      @nesting.add(:block(Block { id: @new_id(phrase), effect, caption: phrase.caption }))
+      @nesting.add(:block(Block { id: @new_id(phrase), effect, caption: phrase.caption, pitch_name: name_used(tokens(phrase)) }))
   }
 }
 

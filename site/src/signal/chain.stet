@@ -14,7 +14,9 @@ pub type Effect =
   | delay(samples: Samples, typed: Length)
   | filter(Filter)
 
-pub data Block { id: Id, effect: Effect, caption: Text = "" }
+// The caption and the name of a filter's pitch are only for the diagram.
+pub data Block { id: Id, effect: Effect, caption: Text = "", pitch_name: Text? = none }
+
 pub data Branch { id: Id, name: Text, chain: List<Stage> }
 pub type Stage = block(Block) | split(id: Id, branches: List<Branch>, join: Id)
 

@@ -1,5 +1,5 @@
 import test_tabs { BrowserTab, css, open_tab, wait }
-import ../notation/reading { six_bands }
+import ../notation/reading { crossover, six_bands }
 import ../steps { heading, open_with, write }
 
 with test_tabs
@@ -12,6 +12,12 @@ test "each block is drawn with its settings" {
     == ["delay 16 samples 1 ms buffer", "lowpass 900 Hz q 2", "gain −3 dB"]
   expect tab.texts(css(".tag")) == ["aid", "leak"]
   expect tab.count(css(".lit")) == 9
+}
+
+test "a filter with a named pitch shows both the name and the pitch" {
+  tab = open_with("{crossover}\nnotch 1 kHz")
+  expect tab.texts(css(".block"))
+    == ["lowpass edge 1 kHz lr4", "highpass edge 1 kHz lr4", "notch 1 kHz"]
 }
 
 test "pointing at a block plots it until the pointer leaves" {
