@@ -51,8 +51,9 @@ fn filter_settings(tuning: Tuning, pitch_name: Text?) -> List<Text> {
 }
 
 pub fn point_name(sketch: Sketch, point: Point) -> Text {
-  // With no blocks, the input is the output too, and that's what a prescription is about.
-  if sketch.stages.is_empty() and sketch.prescription != Prescription() { return "at the output" }
+  // With no blocks, the input is the output too, and that's what a prescription or a `let` is about.
+  is_about_output = sketch.prescription != Prescription() or not sketch.pitches.is_empty()
+  if sketch.stages.is_empty() and is_about_output { return "at the output" }
   :after(id) = point else return "at the input"
   if point == sketch.output() { return "at the output" }
   name_in(sketch.stages, id, []) else panic("the point is from another sketch")

@@ -15,10 +15,10 @@ pub fn command_at(text: Str, cursor: Size) -> Command? {
   read_command(phrase) catch _ { return none }
 }
 
-// The target or the tolerance that the cursor touches.
-pub fn prescription_at(text: Str, cursor: Size) -> Span? {
+// The phrase that the cursor touches, if it's one that has the output plotted.
+pub fn about_output_at(text: Str, cursor: Size) -> Span? {
   command = try command_at(text, cursor)
-  if command.word is :target | :tolerance { command.span } else { none }
+  if command.word is :target | :tolerance | :let { command.span } else { none }
 }
 
 // The numbers that a knob can stop at, in rising order. None of them makes a mistake, which would

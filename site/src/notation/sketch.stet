@@ -5,7 +5,7 @@ import ../signal/prescription { Clash, Prescription }
 import ../signal/routes { count_routes, longest_name, most_bytes_of_names, most_routes }
 import ../signal/timing { Length, Rate, highest_rate }
 import ./amounts { tokens }
-import ./knobs { prescription_at }
+import ./knobs { about_output_at }
 import ./names { name_used }
 import ./nesting { Misplaced, Nesting }
 import ./phrases { Phrase, Problem, Span, phrases, span_at }
@@ -256,8 +256,8 @@ fn why_unlistable(stages: [Stage]) -> Text? {
 pub type Point = input | after(Id)
 
 pub fn Sketch.point_at(self, text: Str, cursor: Size) -> Point {
-  // A prescription is about the output, wherever it's written.
-  if prescription_at(text, cursor) is not none { return @output() }
+  // A prescription or a named pitch is about the output, wherever it's written.
+  if about_output_at(text, cursor) is not none { return @output() }
   if span_at(@spans, text, cursor) is some(id) { :after(id) } else { :input }
 }
 

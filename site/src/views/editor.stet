@@ -1,7 +1,7 @@
 // The field that a sketch is typed in, and the list of its mistakes.
 import browser
 import extra/code_view
-import ../notation/knobs { prescription_at }
+import ../notation/knobs { about_output_at }
 import ../notation/phrases { Span, line_start }
 import ../pad
 import ./tuner { Tuner }
@@ -10,7 +10,7 @@ import ./tuner { Tuner }
 fn marked() -> List<Span> {
   if not pad.problems.is_empty() { return pad.problems.map(problem => problem.span) }
   point = if pad.is_held { pad.cursor_point } else { pad.point }
-  if point == pad.cursor_point and prescription_at(pad.text, pad.cursor) is some(span) {
+  if point == pad.cursor_point and about_output_at(pad.text, pad.cursor) is some(span) {
     return [span]
   }
 

@@ -20,6 +20,10 @@ test "a target at the cursor is marked, until the pointer plots something else" 
   expect tab.texts(css(".is-marked")).join("") == "gain1dB"
 }
 
+test "so is a let" {
+  expect open_with("invert\nlet edge 1k").texts(css(".is-marked")) == ["let edge", "1k"]
+}
+
 test "a filter beyond half the rate is refused until the rate is raised" {
   tab = open_with("rate 16k\nlowpass 9k")
   expect tab.texts(css(".problems li"))

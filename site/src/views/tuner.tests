@@ -42,6 +42,20 @@ test "so it is when there's nothing but a prescription" {
   expect heading(open_with("target 1k 0 dB")) == "Response at the output"
 }
 
+test "so it is on a let, even inside a branch" {
+  tab = open_with("split\na: gain 6 dB\nlet edge 1k\nb: join")
+  for point in ["at the output", "after the gain in a"] {
+    for key in ["up", "end"] { tab.press(key) }
+    expect heading(tab) == "Response {point}"
+  }
+}
+
+test "a let by itself has a flat output" {
+  tab = open_with("let spare 500")
+  expect heading(tab) == "Response at the output"
+  expect tab.texts(css(".legend .main")) == ["here 0 dB 0°"]
+}
+
 test "a target slides past its neighbor and no lower than 100 Hz, and a tolerance slides too" {
   tab = open_with("tolerance 3 dB\ntarget 1k 0 dB > target 972 6 dB")
   tab.press_in("frequency", "right")
