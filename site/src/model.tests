@@ -4,9 +4,11 @@
 import math { tau }
 import random { Rng }
 import ./drawing/probe { traces_at }
+import ./notation/knobs { command_at, slid }
 import ./notation/phrases { phrases }
 import ./notation/reading { sketch_of }
 import ./notation/sketch { read_sketch }
+import ./signal/chain { Effect, Stage }
 import ./signal/filter { Shape }
 import ./signal/routes { count_routes, find_routes }
 import ./signal/sweep { delay_range }
@@ -246,8 +248,56 @@ test "wherever a prescription is written, it changes no point's signal and no ro
   }
 }
 
+// Each block's effect, in the order that they're written.
+fn effects_in(stages: [Stage]) -> List<Effect> {
+  stages.flat_map(stage => match stage {
+    :block(block) => [block.effect]
+    :split(_, branches, _) => branches.flat_map(branch => effects_in(branch.chain))
+  })
+}
+
+// The draft with no lets, and with these numbers typed in place of the names.
+fn Draft.with_numbers(self, pitches: [Int]) -> Text {
+  var lines: List<Text> = ["rate {@rate}"]
+  for stop in @stops {
+    words = @text[stop.start..stop.cursor].split(' ').list()
+    lines.push(
+      words
+        .map(word => if pitch_names.find(word) is some(index) {
+          Text("{pitches[index]} Hz")
+        } else {
+          Text(word)
+        })
+        .join(" ")
+    )
+  }
+
+  lines.join("\n")
+}
+
+test "sliding a name from its let or any of its filters is like retyping each of them" (seed: u32) {
+  (draft, _) = drafted(seed)
+  expect effects_in(sketch_of(draft.text).stages)
+    == effects_in(sketch_of(draft.with_numbers(draft.pitches)).stages)
+  for phrase in phrases(draft.text) {
+    name = phrase.text.split(' ').list().get(1) else continue
+    index = pitch_names.find_where(it => it.equals_no_case_ascii(name)) else continue
+    (text, cursor) = slid(draft.text, phrase.span.end, :size, 1250.0) else panic("it didn't slide")
+    head: Text = "let {name.upper_ascii()}"
+    expect text == draft.text.replace("{head} {draft.pitches[index]}\n", "{head} 1.25 kHz\n")
+
+    var pitches = copy draft.pitches
+    pitches[index] = 1250
+    (before, after) = (sketch_of(draft.text), sketch_of(text))
+    expect effects_in(after.stages) == effects_in(sketch_of(draft.with_numbers(pitches)).stages)
+    expect after.point_at(text, cursor) == before.point_at(draft.text, phrase.span.end)
+    expect command_at(text, cursor)?.name == name.lower_ascii()
+  }
+}
+
 test "the drafts have wide joins, deep splits and many routes" {
   drafts = List.filled_by(50, seed => drafted(u32(seed)))
   expect drafts.count(((draft, _)) => draft.stops.any(stop => stop.branches.size == 4)) >= 10
+  expect drafts.count(((draft, _)) => draft.text.split_text(" Canal").list().size > 2) >= 5
   expect drafts.count(((_, ways)) => ways.size > 8 and ways.any(way => way.names.size >= 3)) >= 10
 }

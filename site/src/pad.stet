@@ -3,7 +3,7 @@ import storage
 import extra/code_view
 import ./edits { Arrival, Direction, Edits, end_of_change }
 import ./examples { Example }
-import ./notation/knobs { command_at, turned }
+import ./notation/knobs { slid }
 import ./notation/phrases { Problem }
 import ./notation/sketch { Point, Sketch, read_sketch }
 import ./notation/words { Slot }
@@ -108,9 +108,7 @@ pub fn move_cursor(offset: Size) { @cursor = offset }
 
 // The amount is found afresh, since a slider can move twice before the page is drawn again.
 pub fn turn(slot: Slot, number: F64) {
-  command = command_at(@text, @cursor) else return
-  amount = command.amounts.get(slot) else return
-  (@text, @cursor) = turned(@text, amount, number)
+  (@text, @cursor) = slid(@text, @cursor, slot, number) else return
 }
 
 pub fn hold(is_held: Bool) { @is_held = is_held }

@@ -5,14 +5,15 @@ import ../signal/timing { Rate, half_rate }
 import ./amounts { Amount, Measure }
 import ./commands { Command, read_command }
 import ./phrases { Span, phrases, span_at }
+import ./pitches { pitches_in, with_pitch }
 import ./sketch { Sketch }
-import ./words { Word }
+import ./words { Slot, Word }
 
 pub fn command_at(text: Str, cursor: Size) -> Command? {
   all = phrases(text)
   phrase = all[try span_at(all.map(it => it.span), text, cursor)]
   if phrase.is_name { return none }
-  read_command(phrase) catch _ { return none }
+  with_pitch(read_command(phrase), pitches_in(all)) catch _ { return none }
 }
 
 // The phrase that the cursor touches, if it's one that has the output plotted.
@@ -69,8 +70,20 @@ pub fn written(measure: Measure, number: F64) -> Text {
   }
 }
 
+// Turns a knob of the command at the cursor, and returns the new text and cursor.
+pub fn slid(text: Str, cursor: Size, slot: Slot, number: F64) -> (Text, Size)? {
+  command = try command_at(text, cursor)
+  amount = try command.amounts.get(slot)
+  (changed, end) = turned(text, amount, number)
+
+  // A named pitch is written in its `let`, but the cursor stays with the filter and its knobs.
+  if amount.span.start > command.span.end { return (changed, cursor) }
+  if amount.span.end < command.span.start { return (changed, cursor + end - amount.span.end) }
+  (changed, end)
+}
+
 // Returns the new text, and the offset at which the new amount ends.
-pub fn turned(text: Str, amount: Amount, number: F64) -> (Text, Size) {
+fn turned(text: Str, amount: Amount, number: F64) -> (Text, Size) {
   head: Text = "{text[..amount.span.start]}{written(amount.measure, number)}"
   tail = text[amount.span.end..]
 

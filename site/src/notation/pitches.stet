@@ -43,6 +43,7 @@ pub fn with_pitch(take command: Command, pitches: Pitches) -> Command {
   name = command.name else return command
   match pitches.get(name) {
     some(:pitch(pitch)) => {
+      // The pitch comes first, as it's written, which is the order of the sliders.
       var amounts = Map.of_pairs([(Slot.size, pitch)])
       for slot, amount in command.amounts { amounts[slot] = amount }
       Command { ..command, amounts }

@@ -13,8 +13,7 @@ pub fn problems(text: Str) -> List<Text> {
   found.map(problem => "{problem.span.line}: {problem.message}")
 }
 
-pub const crossover =
-  "let edge 1 kHz\nsplit\nlow: lowpass edge lr4\nhigh: highpass edge lr4\njoin"
+pub const crossover = "let edge 1 kHz\nsplit\nlow: lowpass edge lr4\nhigh: highpass edge lr4\njoin"
 
 // A real aid, with a prescription that it misses.
 pub const six_bands = """

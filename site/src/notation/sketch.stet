@@ -204,8 +204,12 @@ fn Reader.add(edit self, phrase: Phrase) {
     :split => @nesting.split(@new_id(phrase))
     :branch(name) => @nesting.branch(@new_id(phrase), name)
     :join => @nesting.join(@new_id(phrase))
-    :block(effect) =>
-      @nesting.add(:block(Block { id: @new_id(phrase), effect, caption: phrase.caption, pitch_name: name_used(tokens(phrase)) }))
+    :block(effect) => @nesting.add(:block(Block {
+      id: @new_id(phrase),
+      effect,
+      caption: phrase.caption,
+      pitch_name: name_used(tokens(phrase)),
+    }))
   }
 }
 

@@ -22,6 +22,8 @@ b { font-family: var(--mono); }
   font-variant-numeric: tabular-nums;
 }
 
+.knob b { overflow-wrap: anywhere; }
+
 label { margin-top: auto; font-size: inherit; }
 
 .knob input { width: 100%; min-height: 0; height: 1.6rem; }

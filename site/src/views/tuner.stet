@@ -10,7 +10,13 @@ pub view Tuner(sketch: Sketch) {
     if command_at(pad.text, pad.cursor) is some(command) {
       <p><b>"{command.word.name} "</b>{command.word.meaning}</p>
       for slot, amount in command.amounts if command.word != :rate {
-        <Knob word={command.word} amount={amount} sketch={sketch} on.turn={pad.turn(slot, value)}/>
+        <Knob
+          word={command.word}
+          name={if slot == :size { command.name } else { none }}
+          amount={amount}
+          sketch={sketch}
+          on.turn={pad.turn(slot, value)}
+        />
       }
     }
     <p class="hint">
@@ -23,16 +29,17 @@ pub view Tuner(sketch: Sketch) {
   </div>
 }
 
-view Knob(word: Word, amount: Amount, sketch: Sketch, on.turn: F64) {
+// `name` is that of the pitch that it slides, if it has one.
+view Knob(word: Word, name: Text?, amount: Amount, sketch: Sketch, on.turn: F64) {
   live numbers = stops(word, amount, sketch)
   live label = if word == :tolerance { word.name } else { amount.measure.noun }
   live shown = written(amount.measure, amount.number)
 
   <div class="knob">
-    <span class="muted">{@label}</span>
+    if name is some(pitch) { <b>{pitch}</b> } else { <span class="muted">{@label}</span> }
     <input
       type="range"
-      aria-label={@label}
+      aria-label={if name is some(pitch) { "{pitch} {@label}" } else { @label }}
       aria-valuetext={@shown}
       min="0"
       max={@numbers.size - 1}

@@ -1,4 +1,5 @@
-import test_tabs { css }
+import test_tabs { BrowserTab, css, wait }
+import ../notation/reading { crossover }
 import ../steps { heading, open_with }
 
 with test_tabs
@@ -65,4 +66,61 @@ test "a target slides past its neighbor and no lower than 100 Hz, and a toleranc
   tab.press_in("Sketch", "up")
   tab.press_in("tolerance", "home")
   expect tab.value("Sketch") == "tolerance 0.1 dB\ntarget 1k 0 dB > target 102 Hz 10 dB"
+}
+
+fn levels_at(tab: BrowserTab, hertz: Int) -> List<Text> {
+  tab.type("Pitch in hertz", "{hertz}")
+  tab.press("enter")
+  tab.texts(css(".legend li > :nth-child(2)"))
+}
+
+fn go_to_end_of_first_line(tab: BrowserTab) {
+  for key in ["ctrl+home", "end"] { tab.press_in("Sketch", key) }
+}
+
+fn expect_crossover_at(tab: BrowserTab, hertz: Int) {
+  expect heading(tab) == "Response at the output"
+  expect levels_at(tab, hertz) == ["−6 dB", "−6 dB", "0 dB"]
+  for other in [50, 1400, 7000] { expect levels_at(tab, other).last() == "0 dB" }
+}
+
+test "a crossover is flat, however its let is written and wherever it stands" {
+  rest = crossover.replace("let edge 1 kHz\n", "")
+  text = each(Text(crossover), "LET Edge 1000\n{rest}", "{rest}\nlet edge 1 kHz")
+  expect_crossover_at(open_with(text), 1000)
+}
+
+test "sliding a let moves the whole crossover, and one Undo brings it back" {
+  tab = open_with(crossover)
+  wait(1s)
+  go_to_end_of_first_line(tab)
+  for stop in ["150", "160"] { tab.type("edge frequency", stop) }
+  expect tab.value("Sketch") == crossover.replace("let edge 1 kHz", "let edge 2 kHz")
+  expect_crossover_at(tab, 2000)
+  tab.click("Undo")
+  expect tab.value("Sketch") == crossover
+}
+
+test "a filter's frequency slider slides its let, and its other sliders its own line" {
+  tab = open_with("peak canal 12 dB q 2\nnotch 4 kHz\nlet canal 4 kHz")
+  go_to_end_of_first_line(tab)
+  expect tab.texts(css(".knob")) == ["canal 4 kHz", "gain in dB 12 dB", "q q 2"]
+  tab.type("canal frequency", "160")
+  expect tab.value("Sketch") == "peak canal 12 dB q 2\nnotch 4 kHz\nlet canal 2 kHz"
+  expect heading(tab) == "Response after the peak" and levels_at(tab, 2000).last() == "+12 dB"
+  expect tab.texts(css(".block")) == ["peak canal 2 kHz +12 dB, q 2", "notch 4 kHz"]
+  tab.type("gain in dB", "92")
+  expect tab.value("Sketch") == "peak canal 6 dB q 2\nnotch 4 kHz\nlet canal 2 kHz"
+}
+
+test "a drag from a filter goes on while its let changes length above it" {
+  tab = open_with("let edge 1k > lowpass edge > invert")
+  tab.click(css(".block.filter"))
+  tab.point_at("edge frequency", 60.0, 10.0)
+  tab.pointer_down()
+  for x in [83.0, 160.0, -20.0] { tab.point_at("edge frequency", x, 10.0) }
+  tab.pointer_up()
+  expect heading(tab) == "Response after the lowpass"
+  tab.press_in("Sketch", "#")
+  expect tab.value("Sketch") == "let edge 19.7 Hz > lowpass edge# > invert"
 }
