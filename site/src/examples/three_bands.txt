@@ -14,20 +14,24 @@ target 2 kHz 20 dB
 target 4 kHz 24 dB
 target 8 kHz 25 dB
 
+# The crossovers. Try sliding one.
+let lower 700 Hz
+let higher 2.5 kHz
+
 delay 1 ms               # converters
 split
   low:
-    lowpass 700 Hz lr4
-    allpass 2.5 kHz
+    lowpass lower lr4
+    allpass higher
     gain 3 dB
   upper:
-    highpass 700 Hz lr4
+    highpass lower lr4
     split
       mid:
-        lowpass 2.5 kHz lr4
+        lowpass higher lr4
         gain 14 dB
       high:
-        highpass 2.5 kHz lr4
+        highpass higher lr4
         gain 25 dB
     join
 join

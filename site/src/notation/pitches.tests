@@ -1,6 +1,8 @@
+import ../examples { Example }
 import ../signal/chain { Effect }
 import ../signal/filter { Shape }
-import ./reading { problems, sketch_of }
+import ../signal/response { Tone, response }
+import ./reading { crossover, problems, sketch_of }
 import ./words { Word }
 
 const bad_name = "1: A pitch's name is one to 20 letters from a to z. Try “let edge 750 Hz”."
@@ -108,4 +110,22 @@ test "but a name that hides no filter is still a name" {
   expect problems("split > lowpass edge high: let it through: let: join") == []
   expect problems("let edge 1k > split > edge: notch edge: lowpass edgy band: gain edge up: join")
     == []
+}
+
+fn expect_flat(text: Str) {
+  sketch = sketch_of(text)
+  for hertz in 10..sketch.rate / 2 by 10 {
+    level = response(sketch.stages, Tone { hertz: F64(hertz), rate: sketch.rate }).decibels()
+    expect level.is_near(0.0, 1e-9)
+  }
+}
+
+test "a named crossover is flat at every pitch, wherever it's tuned" {
+  expect_flat(crossover.replace("1 kHz", each("1 kHz", "2 kHz")))
+}
+
+test "so is the three-band example, with its gains at 0 dB" {
+  var text = Example.three_bands.source.replace("700 Hz", each("700 Hz", "500 Hz", "1 kHz"))
+  for gain in [3, 14, 25] { text = text.replace("gain {gain} dB", "gain 0 dB") }
+  expect_flat(text)
 }

@@ -10,6 +10,14 @@ const sample = """
   join
   """
 
+const crossover_sample = """
+  let edge 750 Hz
+  split
+    low: lowpass edge lr4
+    high: highpass edge lr4
+  join
+  """
+
 pub view Guide(on.close) {
   <dialog.Sheet side={:right} class="guide" aria-labelledby="guide" on.close={on.close()}>
     <div class="stack">
@@ -27,10 +35,26 @@ pub view Guide(on.close) {
         }
       </dl>
       <p>
-        "A branch's name can't begin like a block, or a forgotten “>” would hide that block. So a name is refused if its first word is one of the words above and it has a digit, as in “delay 4 ms leak:”. It's also refused if its first word is split, join, invert or mute, and another word follows after a space. Capitals make no difference."
+        "A branch's name can't begin like a block, or a forgotten “>” would hide that block. So a name is refused if its first word is one of the words above and it has a digit, as in “delay 4 ms leak:”. It's also refused if its first word is split, join, invert or mute, and another word follows after a space, or if it begins with a filter and a named pitch and goes on, as in “lowpass edge leak:”. Capitals make no difference."
       </p>
       <p>
         "A filter can't be tuned beyond half the sample rate. The budget counts only the delay blocks. Filters hold sound back too, by a time that depends on the pitch, which the Group delay tab includes."
+      </p>
+      <h3>"Naming a pitch"</h3>
+      <p>
+        "A crossover has its pitch in two filters. Name it once with “let”, and write the name straight after each filter's word, in place of the pitch. Only filters take a name."
+      </p>
+      <code_view.Code
+        text={crossover_sample}
+        language="yaml"
+        title="A crossover"
+        line_numbers={false}
+      />
+      <p>
+        "A pitch's name is one to 20 letters from a to z, in either case, and can't be a word or a unit of the notation. Each name has one “let”, which may stand anywhere, even below its uses, and adds no block. Its pitch is from 1 Hz to half the sample rate, as a filter's is."
+      </p>
+      <p>
+        "Slide the pitch from its “let”, where the plot is of the output, or from any filter that uses it. Either way only the “let” is rewritten, and all of its filters follow."
       </p>
       <h3>"Checking a prescription"</h3>
       <p>

@@ -107,3 +107,19 @@ test "the three-band example misses one target, until it's mended as its comment
   write(tab, Example.three_bands.source.replace("gain 14 dB", "gain 16 dB"))
   expect verdict(tab) == "All targets are met."
 }
+
+fn levels(tab: BrowserTab) -> Text {
+  tab.texts(css(".targets tbody tr > :nth-child(3)")).join(" ").replace(" dB", "")
+}
+
+test "its crossovers are named, and moving the lower one makes 500 Hz too strong" {
+  tab = open_with(Example.three_bands.source)
+  expect tab.texts(css(".block.filter")) == [
+    "lowpass lower 700 Hz lr4", "allpass higher 2.5 kHz", "highpass lower 700 Hz lr4",
+    "lowpass higher 2.5 kHz lr4", "highpass higher 2.5 kHz lr4",
+  ]
+  expect levels(tab) == "+3.4 +6.8 +13.2 +18.7 +24.3 +25"
+  write(tab, Example.three_bands.source.replace("let lower 700 Hz", "let lower 500 Hz"))
+  expect levels(tab) == "+4.3 +10.2 +14.1 +18.8 +24.3 +25"
+  expect verdict(tab) == "1 target is too strong: 500 Hz."
+}
