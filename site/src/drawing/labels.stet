@@ -51,7 +51,8 @@ fn filter_settings(tuning: Tuning, pitch_name: Text?) -> List<Text> {
 }
 
 pub fn point_name(sketch: Sketch, point: Point) -> Text {
-  // With no blocks, the input is the output too, and that's what a prescription or a `let` is about.
+  // With no blocks, the input is the output too, and that's what a prescription or a `let` is
+  // about.
   is_about_output = sketch.prescription != Prescription() or not sketch.pitches.is_empty()
   if sketch.stages.is_empty() and is_about_output { return "at the output" }
   :after(id) = point else return "at the input"

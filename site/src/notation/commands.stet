@@ -13,6 +13,11 @@ import ./words { Slot, Word, slot_for }
 pub data Command { word: Word, name: Text?, span: Span, amounts: Map<Slot, Amount> }
 
 pub fn read_command(phrase: Phrase) -> Command {
+  // A filter never has both a name and a number for its pitch.
+  claim if succeeds and result.word != :let and result.name is not none {
+    not result.amounts.has(:size)
+  }
+
   words = tokens(phrase)
   word = Word.from_name(words[0].text) else fail phrase.problem(unknown(words[0].text))
   used = name_used(words)

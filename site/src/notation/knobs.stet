@@ -5,11 +5,17 @@ import ../signal/timing { Rate, half_rate }
 import ./amounts { Amount, Measure }
 import ./commands { Command, read_command }
 import ./phrases { Span, phrases, span_at }
-import ./pitches { pitches_in, with_pitch }
+import ./pitches { gives, pitches_in, with_pitch }
 import ./sketch { Sketch }
 import ./words { Slot, Word }
 
 pub fn command_at(text: Str, cursor: Size) -> Command? {
+  // A named pitch's knob turns the amount in a `let` for that name, and no other.
+  claim if result is some(command) and command.word != :let and command.name is some(name) {
+    command.amounts.get(:size) is some(pitch)
+      and any phrase in phrases(text) { gives(phrase, name, pitch) }
+  }
+
   all = phrases(text)
   phrase = all[try span_at(all.map(it => it.span), text, cursor)]
   if phrase.is_name { return none }
@@ -72,6 +78,14 @@ pub fn written(measure: Measure, number: F64) -> Text {
 
 // Turns a knob of the command at the cursor, and returns the new text and cursor.
 pub fn slid(text: Str, cursor: Size, slot: Slot, number: F64) -> (Text, Size)? {
+  // Nothing is rewritten but that knob's amount.
+  claim if command_at(text, cursor)?.amounts.get(slot) is some(amount) {
+    result is some((changed, _)) and any gap in ["", " "] {
+      changed
+        == "{text[..amount.span.start]}{written(amount.measure, number)}{gap}{text[amount.span.end..]}"
+    }
+  }
+
   command = try command_at(text, cursor)
   amount = try command.amounts.get(slot)
   (changed, end) = turned(text, amount, number)

@@ -1,4 +1,6 @@
 // The pitches that a sketch names. They're gathered first, since a `let` may be below its uses.
+import ../signal/filter { Shape }
+import ../signal/timing { Rate }
 import ./amounts { Amount, tokens }
 import ./commands { Command, read_command }
 import ./names { name_given }
@@ -11,6 +13,12 @@ pub type Definition = pitch(Amount) | mistake(Problem)
 pub type Pitches = Map<Text, Definition>
 
 pub fn pitches_in(all: [Phrase]) -> Pitches {
+  claim every name, definition in result {
+    if definition is :pitch(pitch) {
+      any phrase in all { gives(phrase, name, pitch) }
+    }
+  }
+
   var pitches = Pitches()
   for phrase in all {
     if defined_by(phrase) is some((name, definition)) and not pitches.has(name) {
@@ -19,6 +27,16 @@ pub fn pitches_in(all: [Phrase]) -> Pitches {
   }
 
   pitches
+}
+
+// Whether this phrase is a `let` for that name, and has that amount.
+pub spec fn gives(phrase: Phrase, name: Str, pitch: Amount) -> Bool {
+  not phrase.is_name
+    and read_command(phrase) returns command
+    and command.word == :let
+    and command.name == name
+    and command.amounts.get(:size) is some(typed)
+    and identical(typed, pitch)
 }
 
 // A `let` with no proper name defines nothing, and is reported when its turn comes to be read.
@@ -38,7 +56,22 @@ pub fn new_name(command: Command, pitches: Pitches) -> Text {
 }
 
 // A filter that uses a name takes the amount from that name's `let`, or else that `let`'s mistake.
-pub fn with_pitch(take command: Command, pitches: Pitches) -> Command {
+pub fn with_pitch(command: Command, pitches: Pitches) -> Command {
+  claim if command.word == :let or command.name is none { succeeds and identical(result, command) }
+  claim if succeeds {
+    identical(result, Command { ..command, amounts: result.amounts }) and every slot: Slot {
+      slot == :size or identical(result.amounts.get(slot), command.amounts.get(slot))
+    }
+  }
+
+  claim if command.word != :let and command.name is some(name) and not command.amounts.has(:size) {
+    if pitches.get(name) is some(:pitch(pitch)) {
+      succeeds and identical(result.amounts.get(:size), some(pitch))
+    } else {
+      fails
+    }
+  }
+
   if command.word == :let { return command }
   name = command.name else return command
   match pitches.get(name) {
@@ -53,5 +86,30 @@ pub fn with_pitch(take command: Command, pitches: Pitches) -> Command {
       span: command.span,
       message: "No pitch is named “{name}”. Add a line such as “let {name} 750 Hz”.",
     }
+  }
+}
+
+spec fn say_the_same(one: Amount?, other: Amount?) -> Bool {
+  one?.measure == other?.measure and identical(one?.number, other?.number)
+}
+
+// A filter with a name is the very filter that has that name's number in its place.
+pub proof fn a_name_is_its_number(
+  named: Command,
+  plain: Command,
+  pitches: Pitches,
+  shape: Shape,
+  rate: Rate,
+) {
+  require named.word == plain.word and named.word != :let and not named.amounts.has(:size)
+  require named.name is some(name)
+    and pitches.get(name) is some(:pitch(pitch))
+    and say_the_same(pitch, plain.amounts.get(:size))
+  require say_the_same(named.amounts.get(:height), plain.amounts.get(:height))
+  require say_the_same(named.amounts.get(:slope), plain.amounts.get(:slope))
+  claim if with_pitch(named, pitches) returns tuned
+      and tuned.filter(shape, rate) returns found
+      and plain.filter(shape, rate) returns wanted {
+    identical(found, wanted)
   }
 }

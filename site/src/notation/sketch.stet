@@ -58,6 +58,8 @@ pub fn read_sketch(text: Str) -> Reading {
     is_all_typed(sketch.prescription, phrases(text), sketch.rate, sketch.pitches)
   }
 
+  claim if result is :accepted(sketch) { identical(sketch.pitches, pitches_in(phrases(text))) }
+
   all = phrases(text)
   if all.get(most_phrases) is some(extra) {
     return :refused([extra.problem("A sketch has at most {most_phrases} parts.")])
@@ -182,6 +184,11 @@ fn Reader.add(edit self, phrase: Phrase) {
   // A target or a tolerance touches nothing that a signal or a delay is worked out from.
   claim if read_statement(phrase, @rate, @pitches) returns (:target(_) | :tolerance(_)) {
     identical(self, Reader { ..old self, prescription: @prescription })
+  }
+
+  // A `let` adds no block, and changes nothing else as it's read.
+  claim if read_statement(phrase, @rate, @pitches) returns :pitch(_, _) {
+    identical(self, old self)
   }
 
   statement = read_statement(phrase, @rate, @pitches) catch problem {

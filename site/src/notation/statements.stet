@@ -29,6 +29,11 @@ pub fn read_statement(phrase: Phrase, rate: Rate, pitches: Pitches) -> Statement
     with_pitch(read_command(phrase), pitches) returns typed and is_as_typed(result, typed)
   }
 
+  // A name is never given two pitches, since each `let` has to be the one that the filters follow.
+  claim if succeeds and result is :pitch(name, hertz) {
+    pitches.get(name) is some(:pitch(pitch)) and pitch.number == hertz
+  }
+
   claim if succeeds {
     typed_rate(phrase) == if result is :rate(given) { some(given) } else { none }
   }

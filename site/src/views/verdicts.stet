@@ -50,7 +50,9 @@ view OnBudget(routes: Routes, sketch: Sketch) {
       some(budget) => <span class="danger">
         "{routes.late.size.with_noun("route is", "routes are")} over the budget of {budget_text(budget, sketch.rate)}: "
         for i, route in routes.late key i {
-          <b class="route">{route.name()} if i < routes.late.size - 1 { "," }</b>
+          <b class="route">
+            {route.name()} if i < routes.late.size - 1 { "," }
+          </b>
           " "
         }
       </span>
