@@ -137,6 +137,8 @@ test "a sketch that's too large is refused, and not cut short" {
     == ["11: There are too many routes to list. The most is 1024."]
   expect routes_in("delay 1 sample\n".repeat(400)) == ["direct 400"]
   expect problems("mute\n".repeat(401)) == ["401: A sketch has at most 400 parts."]
+  expect problems("let a 1k\n" + "notch a\n".repeat(400))
+    == ["401: A sketch has at most 400 parts."]
   expect problems("split > a:\n".repeat(13) + "join\n".repeat(13))
     == ["13: Splits go at most 12 deep."]
 }
