@@ -227,6 +227,13 @@ fn Reader.new_id(edit self, phrase: Phrase) -> Id {
 
 fn Reader.finish(edit self) -> Reading {
   proved require @has_kept_every_part()
+  claim if result is :accepted(sketch) {
+    (old @problems).is_empty()
+      and sketch.rate == old @rate
+      and identical(sketch.budget, old @budget)
+      and identical(sketch.pitches, old @pitches)
+      and identical(sketch.prescription, old @prescription)
+  }
 
   for id in @nesting.unjoined() {
     @problems.push(Problem { span: @spans[id], message: "This split needs a “join”." })
