@@ -1,0 +1,32 @@
+// Text from a document has spaces that aren't plain ones, and the page itself prints minus signs.
+import test_tabs { css }
+import ./notation/reading { problems }
+import ./steps { open_with, write }
+
+const hidden_block = "This name begins like a block. A “>” or a line break may be missing, or else the branch needs another name."
+
+test "a pasted space doesn't hide a late route" with test_tabs {
+  space = each("\u{a0}", "\u{202f}", "\u{2009}")
+  tab = open_with("budget 2 ms\nsplit\naid: delay{space}4 ms leak:\njoin")
+  expect tab.texts(css(".problems li")) == ["Line 3 {hidden_block}"]
+  write(tab, "budget 2 ms\nsplit\naid: delay{space}4 ms > leak:\njoin")
+  expect tab.texts(css(".verdict")) == ["1 route is over the budget of 2 ms (32 samples): aid"]
+  expect tab.texts(css("tbody tr"))[0] == "aid 64 4 ms 32 samples over"
+}
+
+test "nor any other block, and nor does a minus sign" {
+  line = each("a: invert\u{a0}b:", "a:\u{a0}delay 4 ms b:", "a: gain−6 dB b:", "split−band aid:")
+  expect problems("split\n{line}\njoin") == ["2: {hidden_block}"]
+}
+
+test "pasted text is read, and a slider leaves the rest of it as it was typed" with test_tabs {
+  above = "~~delay 4~ms\nlet edge~750~Hz\nlowpass~edge\n".replace("~", "\u{a0}")
+  tab = open_with("{above}gain −6\u{a0}dB")
+  expect tab.texts(css(".problems li")) == []
+  expect tab.texts(css("tbody tr")) == ["direct 64 4 ms"]
+  tab.type("Pitch in hertz", "750")
+  tab.press("enter")
+  expect tab.texts(css(".legend .main > :nth-child(2)")) == ["−9 dB"]
+  tab.press_in("gain in dB", "right")
+  expect tab.value("Sketch") == "{above}gain -5.5 dB"
+}
