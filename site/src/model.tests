@@ -3,10 +3,11 @@
 // it writes, and what a point hears is their sum.
 import math { tau }
 import random { Rng }
+import unicode
 import ./drawing/probe { traces_at }
 import ./notation/knobs { command_at, slid }
 import ./notation/phrases { phrases }
-import ./notation/reading { sketch_of }
+import ./notation/reading { problems, sketch_of }
 import ./notation/sketch { read_sketch }
 import ./signal/chain { Effect, Stage }
 import ./signal/filter { Shape }
@@ -206,11 +207,64 @@ test "wherever only spaces part a phrase from the next branch's name, that line 
         if head.ends_with(":") {
           expect read_sketch(typed) is :accepted(_)
         } else {
-          expect read_sketch(typed) is :refused(problems)
-            and problems.filter(it => it.message.contains("“>”")).map(it => it.span.line) == [line]
+          expect read_sketch(typed) is :refused(found)
+            and found.filter(it => it.message.contains("“>”")).map(it => it.span.line) == [line]
         }
       }
     }
+  }
+}
+
+// Every character of Unicode's category Zs.
+const spaces = List
+  .filled_by(0x10000, code => u32(code))
+  .filter_map(code => Char.of(code))
+  .filter(it => unicode.category(it).label == "Zs")
+
+expect spaces.size == 17
+
+// The same text with spaces of any kind, and some true minus signs. Also returns each character's
+// offset in both texts.
+fn as_pasted(text: Str, edit rng: Rng) -> (Text, List<(Size, Size)>) {
+  var pasted = "", offsets = List<(Size, Size)>(), at = 0
+  for character in text.chars {
+    offsets.push((at, pasted.size))
+    pasted.push_char(match character {
+      ' ' => spaces[rng.below(spaces.size)]
+      '-' if not text[at..].starts_with("->") and rng.chance(0.5) => '−'
+      else => character
+    })
+
+    at += character.utf8_size()
+  }
+
+  (pasted, offsets)
+}
+
+// Some of these are mistakes, such as a space in a word or in place of a ">".
+fn Draft.with_slips(edit self) -> Text {
+  var text = @with_prescription().0 + " budget 3 ms \n \n"
+  for _ in 0..@rng.below(3) {
+    head = text.first_bytes(@rng.below(text.size))
+    (part, slip) = [(" > ", " "), (":", " : "), ("\n", " \n  "), ("a", "a ")][@rng.below(4)]
+    text = head + text[head.size..].replace_first(part, slip)
+  }
+
+  text
+}
+
+test "the kind of space or minus sign changes nothing that's read, refused or plotted" (seed: u32) {
+  var draft = drafted(seed).0
+  text = draft.with_slips()
+  (pasted, offsets) = as_pasted(text, edit draft.rng)
+  expect problems(pasted) == problems(text)
+  :accepted(plain) = read_sketch(text) else return
+  found = sketch_of(pasted)
+  expect found.stages == plain.stages and found.prescription == plain.prescription
+  expect found.rate == plain.rate and found.budget == plain.budget
+  for _ in 0..20 {
+    (cursor, moved) = offsets[draft.rng.below(offsets.size)]
+    expect found.point_at(pasted, moved) == plain.point_at(text, cursor)
   }
 }
 
