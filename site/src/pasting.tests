@@ -23,7 +23,7 @@ test "pasted text is read, and a slider leaves the rest of it as it was typed" w
   above = "~~delay 4~ms\nlet edge~750~Hz\nlowpass~edge\n".replace("~", "\u{a0}")
   tab = open_with("{above}gain −6\u{a0}dB")
   expect tab.texts(css(".problems li")) == []
-  expect tab.texts(css("tbody tr")) == ["direct 64 4 ms"]
+  expect tab.texts(css("tbody tr")) == ["direct 64 4 ms none"]
   tab.type("Pitch in hertz", "750")
   tab.press("enter")
   expect tab.texts(css(".legend .main > :nth-child(2)")) == ["−9 dB"]

@@ -17,14 +17,19 @@ pub data Amount { measure: Measure, digits: Text, number: F64, span: Span }
 
 pub fn Amount.problem(self, message: Str) -> Problem { Problem { span: @span, message } }
 
-// A token is a run of digits and signs, or of anything else. Its text is in lower case.
+// A token is a run of digits and signs, or of anything else. Its text is in lower case, and has
+// "-" for a minus sign.
 pub data Token { text: Text, span: Span }
 
 const numeric = ascii_set("0123456789.+-")
 const word_ends = ascii_set("0123456789.+- \t")
+const minus_sign = "−"
 
 pub fn tokens(phrase: Phrase) -> List<Token> {
-  text = phrase.text.lower_ascii()
+  typed = phrase.text.lower_ascii()
+
+  // This keeps every byte where it was.
+  text = typed.replace(minus_sign, "-".repeat(minus_sign.size))
   var found = List<Token>(), at = 0
   while at < text.size {
     end = if numeric.has(text[at]) {
@@ -34,7 +39,7 @@ pub fn tokens(phrase: Phrase) -> List<Token> {
     }
 
     span = Span { ..phrase.span, start: phrase.span.start + at, end: phrase.span.start + end }
-    found.push(Token { text: text[at..end], span })
+    found.push(Token { text: typed[at..end].replace(minus_sign, "-"), span })
     at = text.bytes.skip(end, blank)
   }
 

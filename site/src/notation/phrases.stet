@@ -1,12 +1,13 @@
 // Cuts a sketch's text into phrases, and remembers where each was written. A phrase ends at a line
 // break, at ">" or "->", or at the colon after a branch's name.
+import ./spaces { with_padded_spaces, with_plain_spaces }
 
 // `start` and `end` count bytes from the start of the text, and `line` counts from 1.
 pub data Span { line: Size, start: Size, end: Size }
 
 pub data Problem { span: Span, message: Text }
 
-// The comment on a line is the caption of its last phrase.
+// The comment on a line is the caption of its last phrase. Both have only plain spaces.
 pub data Phrase { text: Text, span: Span, is_name: Bool, caption: Text = "" }
 
 pub fn Phrase.problem(self, message: Str) -> Problem { Problem { span: @span, message } }
@@ -16,7 +17,10 @@ pub fn phrases(text: Str) -> List<Phrase> {
   for index, line in text.split('\n').list() {
     (code, comment) = line.cut('#')
     var on_line = phrases_in(code, index + 1, start)
-    if edit on_line.last() is some(last) { last.caption = comment?.trim() else "" }
+    if edit on_line.last() is some(last) {
+      last.caption = with_plain_spaces(comment else "").trim()
+    }
+
     found.append(on_line)
     start += line.size + 1
   }
@@ -26,7 +30,7 @@ pub fn phrases(text: Str) -> List<Phrase> {
 
 fn phrases_in(code: Str, line: Size, line_start: Size) -> List<Phrase> {
   // This keeps every byte where it was.
-  plain = code.replace("->", " >")
+  plain = with_padded_spaces(code).replace("->", " >")
   var found = List<Phrase>(), from = 0
   for at in 0..=plain.size {
     if at < plain.size and plain[at] is not ('>' | ':') { continue }
@@ -55,7 +59,8 @@ pub fn line_start(text: Str, offset: Size) -> Size {
 pub fn span_at(spans: [Span], text: Str, cursor: Size) -> Int? {
   if cursor == 0 { return none }
   if spans.find_where(span => span.end == cursor) is some(index) { return index }
-  indent_end = text.bytes.skip(line_start(text, cursor), blank)
+  margin = line_start(text, cursor)
+  indent_end = margin + with_padded_spaces(text[margin..].cut('\n').0).bytes.skip(0, blank)
   spans.find_last_where(span => span.start <= max(cursor, indent_end))
 }
 

@@ -10,7 +10,7 @@ test "a line is cut at names and arrows" {
 
 test "a span leads back to its phrase" (text: Text) {
   for phrase in phrases(text) {
-    expect text[phrase.span.start..phrase.span.end].starts_with(phrase.text)
+    expect with_padded_spaces(text[phrase.span.start..phrase.span.end]).starts_with(phrase.text)
   }
 }
 
