@@ -1,9 +1,7 @@
 // Text from a document has spaces that aren't plain ones, and the page itself prints minus signs.
 import test_tabs { css }
-import ./notation/reading { problems }
+import ./notation/reading { hidden_block, problems }
 import ./steps { open_with, write }
-
-const hidden_block = "This name begins like a block. A “>” or a line break may be missing, or else the branch needs another name."
 
 test "a pasted space doesn't hide a late route" with test_tabs {
   space = each("\u{a0}", "\u{202f}", "\u{2009}")

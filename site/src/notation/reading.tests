@@ -13,6 +13,8 @@ pub fn problems(text: Str) -> List<Text> {
   found.map(problem => "{problem.span.line}: {problem.message}")
 }
 
+pub const hidden_block = "This name begins like a block. A “>” or a line break may be missing, or else the branch needs another name."
+
 pub const crossover = "let edge 1 kHz\nsplit\nlow: lowpass edge lr4\nhigh: highpass edge lr4\njoin"
 
 // A real aid, with a prescription that it misses.

@@ -1,8 +1,10 @@
 import random
 import ../examples { Example }
 import ../signal/filter { Shape }
+import ../signal/response { Tone, response }
 import ../signal/routes { find_routes }
-import ./reading { problems, sketch_of }
+import ../signal/sweep { silent_level }
+import ./reading { hidden_block, problems, sketch_of }
 
 fn routes_in(text: Str) -> List<Text> {
   sketch = sketch_of(text)
@@ -76,9 +78,7 @@ test "a name that begins like a block is the only mistake on its line" {
     "tolerance 2:",
     "aid: let edge 1k leak:",
   )
-  expect problems("split\n{line}\njoin") == [
-    "2: This name begins like a block. A “>” or a line break may be missing, or else the branch needs another name.",
-  ]
+  expect problems("split\n{line}\njoin") == ["2: {hidden_block}"]
 }
 
 test "other names may use the notation's words" {
@@ -88,6 +88,25 @@ test "other names may use the notation's words" {
   expect routes_in("split\ntarget: gain 6 dB\njoin\ntarget 1k 6 dB") == ["target 0"]
   expect routes_in("split > split-band: mute : 2 ms delay: join")
     == ["split-band 0", "mute 0", "2 ms delay 0"]
+}
+
+test "a comma or a semicolon can't stand in for a “>”" {
+  crossover = "let edge 1k\nsplit\nlow: lowpass edge, high: highpass edge\njoin"
+  expect problems(crossover) == ["3: {hidden_block}"]
+  mended = sketch_of(crossover.replace(",", " >"))
+  expect response(mended.stages, Tone { hertz: 1000.0, rate: 16_000 }).decibels() <= silent_level
+  for line in [
+    "a: invert, b:", "a: mute;b:", "a: delay, 4 ms b:", "a:, invert b:", "a: invert,,:",
+  ] {
+    expect problems("split\n{line}\njoin") == ["2: {hidden_block}"]
+  }
+}
+
+test "but a name may have one" {
+  expect routes_in("split\nlow, mid:\ndelay path, left:\nsplit-band:\njoin")
+    == ["“low, mid” 0", "“delay path, left” 0", "split-band 0"]
+  expect routes_in("let edge 1k > split > ,: ;;: a;b: mute,: notch edge;: join")
+    == ["“,” 0", ";; 0", "a;b 0", "“mute,” 0", "notch edge; 0"]
 }
 
 test "targets are kept by rising pitch, wherever they stand" {
