@@ -192,7 +192,7 @@ test "branches that are plotted together have different colors" (seed: u32) {
   }
 }
 
-test "wherever only spaces part a phrase from the next branch's name, that line is refused" (
+test "wherever only spaces or marks part a phrase from the next branch's name, it's refused" (
   seed: u32,
 ) {
   (draft, _) = drafted(seed)
@@ -200,7 +200,7 @@ test "wherever only spaces part a phrase from the next branch's name, that line 
     if draft.text[stop.cursor - 1] != ':' { continue }
     (head, tail) = (draft.text[..draft.stops[i - 1].cursor], draft.text[stop.start..])
     line = head.lines().size
-    for gap in [" ", "\t", "  \t "] {
+    for gap in [" ", "\t", "  \t ", ",", ", ", ";", " ; "] {
       text: Text = "{head}{gap}{tail}"
       for typed in [text, text.upper_ascii()] {
         // A name needs nothing after it, since its colon ends it.

@@ -5,6 +5,7 @@ import ../signal/response { Tone, response }
 import ../signal/routes { find_routes }
 import ../signal/sweep { silent_level }
 import ./reading { hidden_block, problems, sketch_of }
+import ./words { Word }
 
 fn routes_in(text: Str) -> List<Text> {
   sketch = sketch_of(text)
@@ -99,6 +100,21 @@ test "a comma or a semicolon can't stand in for a “>”" {
     "a: invert, b:", "a: mute;b:", "a: delay, 4 ms b:", "a:, invert b:", "a: invert,,:",
   ] {
     expect problems("split\n{line}\njoin") == ["2: {hidden_block}"]
+  }
+}
+
+const name_pieces = [",", ";", " ", "\u{a0}", "b", "耳", "-", ".", "2", "join"]
+
+test "that's so after every phrase, whatever the next branch is called" (picks: List<u8>) {
+  drawn =
+    picks[..min(picks.size, 4)].map(pick => name_pieces[Int(pick) % name_pieces.size]).join("")
+  name = if drawn.is_blank() { "b" } else { drawn }
+  named: List<Text> = Shape.all.map(shape => "{shape.name} pitch")
+  for phrase in Word.all.map(word => Text(word.example)) + named {
+    for mark in [",", ";", " , ", ";\u{2009}"] {
+      expect problems("let pitch 1k > split\na: {phrase}{mark}{name}:\njoin")
+        == ["2: {hidden_block}"]
+    }
   }
 }
 
