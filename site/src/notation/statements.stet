@@ -74,21 +74,31 @@ fn read_name(phrase: Phrase, pitches: Pitches) -> Text {
     fail phrase.problem("Put the branch's name before the colon.")
   }
 
-  // With no ">" after it, a block runs into the next name, and would be quietly lost.
-  words = tokens(Phrase { ..phrase, text: name })
-  word = Word.from_name(words[0].text) else return name
-  spaces = name.bytes.count(byte => byte == ' ')
-  stands_alone = word is :split | :join | :invert | :mute
-  is_tuned = name_used(words) is some(used) and pitches.has(used)
-  if name.bytes.any(byte => byte.is_digit())
-      or (stands_alone and spaces > 0)
-      or (is_tuned and spaces > 1) {
+  if hides_block(phrase, pitches) {
     fail phrase.problem(
       "This name begins like a block. A “>” or a line break may be missing, or else the branch needs another name."
     )
   }
 
   name
+}
+
+// With no ">" after it, a block runs into the next name, and would be quietly lost. A comma or a
+// semicolon counts as a space here, since either may have been meant as that ">".
+fn hides_block(name: Phrase, pitches: Pitches) -> Bool {
+  spaced = name.text.replace(",", " ").replace(";", " ")
+  parts = spaced.words().list()
+  words = tokens(Phrase { ..name, text: parts.join(" ") })
+  word = Word.from_name(words.first()?.text else "") else return false
+
+  // In "invert,,:", the last comma may be all of the next branch's name.
+  ending = name.text[spaced.trim_end().size..]
+  part_count = parts.size + Int(ending.count(",") + ending.count(";") > 1)
+  stands_alone = word is :split | :join | :invert | :mute
+  is_tuned = name_used(words) is some(used) and pitches.has(used)
+  spaced.bytes.any(byte => byte.is_digit())
+    or (stands_alone and part_count > 1)
+    or (is_tuned and part_count > 2)
 }
 
 // The rate that a phrase gives, which can be read before the sketch's rate is known.

@@ -11,6 +11,7 @@ test "the guide lists every word, and explains refused names, named pitches and 
   expect tab.has_text(css("dialog"), "its first word is one of the words above and it has a digit")
   expect tab.has_text(css("dialog"), "its first word is split, join, invert or mute")
   expect tab.has_text(css("dialog"), "as in “lowpass edge leak:”")
+  expect tab.has_text(css("dialog"), "a comma or a semicolon counts as a space")
   expect tab.has_text(css("dialog"), "write the name straight after each filter's word")
   expect tab.has_text(css("dialog"), "a target is judged by its band")
   tab.click("Close")
