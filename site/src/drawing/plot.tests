@@ -78,6 +78,30 @@ test "two notch filters that are 15 Hz apart are both listed" {
     == [first, first + 15.0]
 }
 
+// How far down the main curve goes near this pitch, where 100 is the bottom of the plot.
+fn lowest_drawn(plot: Plot, hertz: F64) -> F64? {
+  corners = plot.curves[plot.curves.size - 1].path.words().list().map(it => it[1..].cut(','))
+  corners
+    .filter(((x, _)) => x.to_float()?.is_near(plot.across.position(hertz), 0.002) == true)
+    .filter_map(((_, y)) => y?.to_float())
+    .max()
+}
+
+test "notches just under half the rate are listed and drawn" {
+  (text, listed) = each(
+    ("split > aid: highpass 7.9 kHz order 8 > delay 1 ms > leak: join", "7.95"),
+    ("rate 48k > split > aid: highpass 23.7 kHz order 8 > delay 16 samples > leak: join", "23.8"),
+    ("split > a: allpass 7.77 kHz order 8 > b: join", "7.25 7.72 7.81 7.93"),
+    ("split > a: allpass 7.95 kHz order 4 > b: invert > join", "7.95"),
+  )
+  plot = plot_of(text)
+  expect plot.notches.map(it => figures.hertz(figures.three_digits(it.hertz)))
+    == listed.words().list().map(digits => "{digits} kHz")
+  for notch in plot.notches {
+    expect lowest_drawn(plot, notch.hertz) is some(y) and y >= 100.0
+  }
+}
+
 test "a muted branch's delay doesn't cut the plot short" {
   expect plot_of("split > aid: delay 100 ms > mute > leak: join").reach == 8000.0
 }
