@@ -102,6 +102,12 @@ test "notches just under half the rate are listed and drawn" {
   }
 }
 
+test "that goes to within a hundredth of a hertz, but a null at half the rate has only one side" {
+  found = plot_of("split > a: allpass 7999.99 order 4 > b: invert > join").notches
+  expect found.size == 1 and found[0].hertz.is_near(7999.99, 1e-6)
+  expect plot_of(each("split > a: delay 1 sample > b: join", "lowpass 7.99k lr8")).notches == []
+}
+
 test "a muted branch's delay doesn't cut the plot short" {
   expect plot_of("split > aid: delay 100 ms > mute > leak: join").reach == 8000.0
 }
