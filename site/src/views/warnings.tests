@@ -1,4 +1,8 @@
+import random
 import test_tabs { BrowserTab, css }
+import ../notation/reading { sketch_of }
+import ../signal/filter { Shape }
+import ../signal/response { Tone, response }
 import ../steps { open_with, write }
 
 with test_tabs
@@ -49,4 +53,38 @@ test "it isn't a mistake, so nothing is gray and the sliders work" {
   tab.press_in("frequency", "left")
   expect tab.value("Sketch") == "highshelf 7.77 kHz 12 dB" and warned_lines(tab) == []
   expect tab.bounding_box("frequency") == place
+}
+
+fn treats_all_pitches_alike(filter: Str, rate: Int) -> Bool {
+  sketch = sketch_of("rate {rate} > {filter}")
+  heard = [0.001, 0.1, 0.3, 0.4999].map(share => {
+    response(sketch.stages, Tone { hertz: share * F64(rate), rate: sketch.rate })
+  })
+
+  heard.all(signal => signal == heard[0])
+}
+
+test "just the filters that treat all pitches alike are warned of, of any kind and at any depth" {
+  rate = each(8000, 11_025, 44_100, 192_000)
+  var rng = random.new(u32(rate))
+  half = F64(rate) / 2.0
+  var lines: List<Text> = ["let top {half}"], flat = List<Text>(), depth = 0
+  for shape in Shape.all {
+    rest = if shape is :peak | :lowshelf | :highshelf { "9 dB" } else { "" }
+    for hertz in [half, half - 0.001, half, 1000.0] {
+      if depth < 8 and rng.chance(0.3) {
+        lines.push(["split > a:", "split > a: b:", "split > a: b: mute"][rng.below(3)])
+        depth += 1
+      }
+
+      pitch: Text = if hertz == half and rng.chance(0.5) { "top" } else { "{hertz} Hz" }
+      lines.push("{shape.name} {pitch} {rest}")
+      if treats_all_pitches_alike("{shape.name} {hertz} Hz {rest}", rate) {
+        flat.push("Line {lines.size}")
+      }
+    }
+  }
+
+  tab = open_with("{lines.join("\n")}\n{"join\n".repeat(depth)}rate {rate}")
+  expect flat.size == 2 * Shape.all.size and warned_lines(tab) == flat
 }
