@@ -39,6 +39,9 @@ h1 :global(svg) {
 .app:not(.fills) :global(.response) { order: -1; border-block: 1px solid var(--border); }
 .app:not(.fills) .out-of-date { order: -2; translate: 0 -100%; top: 1.75rem; }
 
+/* There a warning goes under the sliders too, or it would move the one that brought it on. */
+.app:not(.fills) :global(.warnings) { order: 1; }
+
 .stale > :global(section) {
   opacity: 0.45;
   filter: grayscale(1);

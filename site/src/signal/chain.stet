@@ -31,6 +31,14 @@ pub fn Block.delay(self) -> Samples {
   }
 }
 
+// Every block, however deep in the splits, in the order that they're written.
+pub fn blocks_in(stages: [Stage]) -> List<Block> {
+  stages.flat_map(stage => match stage {
+    :block(block) => [block]
+    :split(_, branches, _) => branches.flat_map(branch => blocks_in(branch.chain))
+  })
+}
+
 // Whether every block, however deep in the splits, was made for this rate.
 pub spec fn runs_at(chain: [Stage], rate: Rate) -> Bool {
   every stage in chain { stage_runs_at(stage, rate) }

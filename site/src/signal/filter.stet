@@ -58,10 +58,12 @@ pub fn Filter.response(self, hertz: F64) -> Phasor {
   response
 }
 
+pub fn Filter.is_at_half_rate(self) -> Bool { @tuning.hertz == half_rate(@rate) }
+
 // The scale of the bilinear transform. It's zero for a filter that's tuned to exactly half the
 // rate, so that filter treats every tone as it treats the lowest.
 pub fn Filter.warp(self) -> F64 {
-  if @tuning.hertz == half_rate(@rate) { return 0.0 }
+  if @is_at_half_rate() { return 0.0 }
   1.0 / (pi * @tuning.hertz / F64(@rate)).tan()
 }
 

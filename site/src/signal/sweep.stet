@@ -1,6 +1,6 @@
 // Chooses the pitches at which to plot a chain, and finds its notches. Evenly spaced pitches would
 // step over narrow notches, and would turn a fine comb into a false, slow wave.
-import ./chain { Stage }
+import ./chain { Stage, blocks_in }
 import ./filter { Filter, Tuning }
 import ./response { Tone, response }
 import ./timing { Rate, half_rate }
@@ -55,15 +55,8 @@ pub fn without_muted_branches(take stages: List<Stage>) -> List<Stage> {
 pub fn tunings(stages: [Stage]) -> List<Tuning> { filters(stages).map(filter => filter.tuning) }
 
 pub fn filters(stages: [Stage]) -> List<Filter> {
-  var found = List<Filter>()
-  for stage in stages {
-    match stage {
-      :block(block) => if block.effect is :filter(tuned) { found.push(tuned) }
-      :split(_, branches, _) => for branch in branches { found += filters(branch.chain) }
-    }
-  }
-
-  found
+  blocks_in(stages)
+    .filter_map(block => if block.effect is :filter(tuned) { some(tuned) } else { none })
 }
 
 // Rising pitches that are close enough to follow the ripple of a delay of `samples`. They stop

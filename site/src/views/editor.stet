@@ -1,10 +1,11 @@
-// The field that a sketch is typed in, and the list of its mistakes.
+// The field that a sketch is typed in, and the lists of its mistakes and warnings.
 import browser
 import extra/code_view
 import ../notation/knobs { about_output_at }
 import ../notation/phrases { Span, line_start }
 import ../pad
 import ./tuner { Tuner }
+import ./warnings { Warnings }
 
 // Mistakes are marked if there are any, and otherwise the part that's being looked at.
 fn marked() -> List<Span> {
@@ -103,6 +104,9 @@ pub view Editor() {
         </li>
       }
     </ul>
-    if pad.problems.is_empty() and pad.sketch is some(sketch) { <Tuner sketch={sketch}/> }
+    if pad.problems.is_empty() and pad.sketch is some(sketch) {
+      <Warnings sketch={sketch} on.pick={go_to(value)}/>
+      <Tuner sketch={sketch}/>
+    }
   </section>
 }

@@ -38,7 +38,7 @@ pub view Guide(on.close) {
         "A branch's name can't begin like a block, or a forgotten “>” would hide that block. So a name is refused if its first word is one of the words above and it has a digit, as in “delay 4 ms leak:”. It's also refused if its first word is split, join, invert or mute, and another word follows after a space, or if it begins with a filter and a named pitch and goes on, as in “lowpass edge leak:”. Capitals make no difference. In this check a comma or a semicolon counts as a space, so neither can replace “>”, and “invert, leak:” is refused."
       </p>
       <p>
-        "A filter can't be tuned beyond half the sample rate. The budget counts only the delay blocks. Filters hold sound back too, by a time that depends on the pitch, which the Group delay tab includes."
+        "A filter can't be tuned beyond half the sample rate. At exactly half, it treats all pitches alike, and gets a warning. The budget counts only the delay blocks. Filters hold sound back too, by a time that depends on the pitch, which the Group delay tab includes."
       </p>
       <h3>"Naming a pitch"</h3>
       <p>

@@ -3,7 +3,7 @@ import test_tabs { BrowserTab, css }
 import ../notation/reading { sketch_of }
 import ../signal/filter { Shape }
 import ../signal/response { Tone, response }
-import ../steps { open_with, write }
+import ../steps { heading, open_with, write }
 
 with test_tabs
 
@@ -47,6 +47,7 @@ test "the warning is of the filters, and not of a let, a target or a mistake" {
 
 test "it isn't a mistake, so nothing is gray and the sliders work" {
   tab = open_with("highshelf 8 kHz 12 dB")
+  tab.resize(each(1280, 390), 800)
   expect warned_lines(tab) == ["Line 1"]
   expect tab.count(css(".problems li, .stale, .out-of-date")) == 0
   place = tab.bounding_box("frequency")
@@ -87,4 +88,10 @@ test "just the filters that treat all pitches alike are warned of, of any kind a
 
   tab = open_with("{lines.join("\n")}\n{"join\n".repeat(depth)}rate {rate}")
   expect flat.size == 2 * Shape.all.size and warned_lines(tab) == flat
+}
+
+test "a warning leads to its filter" {
+  tab = open_with("notch 8k\ninvert")
+  tab.click(css(".warnings button"))
+  expect heading(tab) == "Response after the notch" and tab.is_focused("Sketch")
 }
