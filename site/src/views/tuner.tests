@@ -1,6 +1,6 @@
 import test_tabs { BrowserTab, css, wait }
 import ../notation/reading { crossover }
-import ../steps { heading, open_with }
+import ../steps { heading, open_with, write }
 
 with test_tabs
 
@@ -123,4 +123,49 @@ test "a drag from a filter goes on while its let changes length above it" {
   expect heading(tab) == "Response after the lowpass"
   tab.press_in("Sketch", "#")
   expect tab.value("Sketch") == "let edge 19.7 Hz > lowpass edge# > invert"
+}
+
+fn after_pressing(tab: BrowserTab, slider: Str, key: Str) -> Text {
+  tab.press_in(slider, key)
+  tab.value("Sketch")
+}
+
+test "a slider steps from a number that's beyond its usual range, and back to it" {
+  (typed, slider, away, back, stepped) = each(
+    ("budget 20 ms", "time", "left", "right", "budget 19.875 ms"),
+    ("delay 40 ms", "time", "left", "right", "delay 39.875 ms"),
+    ("gain 70 dB", "gain in dB", "left", "right", "gain 69.5 dB"),
+    ("gain -60 dB", "gain in dB", "right", "left", "gain -59.5 dB"),
+    ("let a 10 Hz", "a frequency", "right", "left", "let a 10.1 Hz"),
+    ("gain 1000000x", "factor", "left", "right", "gain 999999.98x"),
+  )
+  tab = open_with(typed)
+  expect after_pressing(tab, slider, away) == stepped
+  expect after_pressing(tab, slider, back) == typed
+}
+
+test "its range outlasts a drag, a pause, another slider and Undo" {
+  tab = open_with("peak 10 Hz 70 dB")
+  tab.point_at("gain in dB", 60.0, 10.0)
+  tab.pointer_down()
+  for x in [-20.0, 83.0, 300.0] { tab.point_at("gain in dB", x, 10.0) }
+  tab.pointer_up()
+  expect tab.value("Sketch") == "peak 10 Hz 70 dB"
+  expect after_pressing(tab, "gain in dB", "home") == "peak 10 Hz -40 dB"
+  expect after_pressing(tab, "frequency", "end") == "peak 8 kHz -40 dB"
+  wait(1s)
+  expect after_pressing(tab, "gain in dB", "end") == "peak 8 kHz 70 dB"
+  expect after_pressing(tab, "gain in dB", "ctrl+z") == "peak 8 kHz -40 dB"
+  expect after_pressing(tab, "gain in dB", "end") == "peak 8 kHz 70 dB"
+}
+
+test "but not a move to another number, or the typing of one" {
+  tab = open_with("delay 4 ms\ndelay 40 ms")
+  expect after_pressing(tab, "time", "left") == "delay 4 ms\ndelay 39.875 ms"
+  tab.press_in("Sketch", "up")
+  expect after_pressing(tab, "time", "end") == "delay 15 ms\ndelay 39.875 ms"
+  write(tab, "delay 40 ms")
+  expect after_pressing(tab, "time", "left") == "delay 39.875 ms"
+  write(tab, "delay 4 ms")
+  expect after_pressing(tab, "time", "end") == "delay 15 ms"
 }
