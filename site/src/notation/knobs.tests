@@ -1,3 +1,4 @@
+import random
 import ./reading { sketch_of }
 import ./sketch { read_sketch }
 
@@ -26,6 +27,63 @@ test "every stop of every knob gives a sketch that's accepted, with the knob at 
         numbers,
         command_at(changed, cursor)?.amounts.get(slot)?.number else -99.0,
       ) == i
+    }
+  }
+}
+
+// A phrase with a gap for its last number, the least and the most that this may be, and the
+// decimals that it may have.
+const allowed_numbers = [
+  ("lowpass _", 1.0, 5512.5, 3),
+  ("notch a > let a _", 1.0, 5512.5, 3),
+  ("target 3 dB _ Hz", 100.0, 5512.5, 3),
+  ("target 1k _ dB", -120.0, 120.0, 3),
+  ("gain _ dB", -120.0, 120.0, 1),
+  ("gain _x", -1e6, 1e6, 2),
+  ("delay _ ms", 0.0, 10_000.0, 6),
+  ("budget _ samples", 0.0, 1_920_000.0, 0),
+  ("peak 1k 3 dB q _", 0.1, 100.0, 3),
+  ("tolerance _ dB", 0.1, 40.0, 2),
+  ("allpass 1k order _", 1.0, 8.0, 0),
+]
+
+// A 24th of an octave or an eighth of one, with room for rounding to three digits, or else a set
+// size.
+fn longest_step(measure: Measure, number: F64) -> F64 {
+  match measure {
+    :hertz => 0.04 * number
+    :quality => 0.1 * number
+    :decibels => 0.5
+    :factor => 0.02
+    :milliseconds => 0.125
+    :samples | :order => 1.0
+    :crossover => 2.0
+  }
+}
+
+test "a knob reaches any number that can be typed, in its usual steps and with no mistake" (
+  seed: u32,
+) {
+  var rng = random.new(seed)
+  for (phrase, least, most, places) in allowed_numbers {
+    reach = (most - least) * rng.float().powi(1 + rng.below(8))
+    typed = [least, most, least + reach, most - reach][rng.below(4)].round_to(places)
+    text: Text = "rate 11025 > {phrase.replace("_", figures.plain(typed, 6))}"
+    command = command_at(text, text.size) else panic("there's no command")
+    slot = command.amounts.keys()[command.amounts.size - 1]
+    amount = command.needed(slot)
+    numbers = stops(command.word, amount, sketch_of(text))
+    (here, last) = (nearest_stop(numbers, typed), numbers.size - 1)
+    expect numbers[0] <= typed <= numbers[last]
+    for i in [0, max(here - 1, 0), here, min(here + 1, last), rng.below(last), last] {
+      number = numbers[i]
+      if i < last {
+        expect 0.0 < numbers[i + 1] - number <= longest_step(amount.measure, number) + 1e-6
+      }
+
+      (changed, cursor) = slid(text, text.size, slot, number) else panic("it didn't slide")
+      expect read_sketch(changed) is :accepted(_)
+      expect command_at(changed, cursor)?.amounts.get(slot)?.number.is_near(number, 1e-9) == true
     }
   }
 }
