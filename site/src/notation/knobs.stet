@@ -1,13 +1,10 @@
 // A knob turns one amount in the text, by writing another in its place.
 import ../figures
-import ../signal/prescription { lowest_target }
-import ../signal/timing { Rate, half_rate }
 import ./amounts { Amount, Measure }
 import ./commands { Command, read_command }
 import ./phrases { Span, phrases, span_at }
 import ./pitches { gives, pitches_in, with_pitch }
-import ./sketch { Sketch }
-import ./words { Slot, Word }
+import ./words { Slot }
 
 pub fn command_at(text: Str, cursor: Size) -> Command? {
   // A named pitch's knob turns the amount in a `let` for that name, and no other.
@@ -26,40 +23,6 @@ pub fn command_at(text: Str, cursor: Size) -> Command? {
 pub fn about_output_at(text: Str, cursor: Size) -> Span? {
   command = try command_at(text, cursor)
   if command.word is :target | :tolerance | :let { command.span } else { none }
-}
-
-// The numbers that a knob can stop at, in rising order. None of them makes a mistake, which would
-// take the knob away in the middle of a drag.
-pub fn stops(word: Word, amount: Amount, sketch: Sketch) -> List<F64> {
-  if word == :tolerance { return List.filled_by(400, i => F64(i + 1) / 10.0) }
-  usual = usual_stops(amount.measure, sketch.rate)
-  if word != :target or amount.measure != :hertz { return usual }
-  taken = sketch.prescription.targets.map(it => it.hertz).filter(hertz => hertz != amount.number)
-  usual.filter(hertz => hertz >= lowest_target and not taken.has(hertz))
-}
-
-fn usual_stops(measure: Measure, rate: Rate) -> List<F64> {
-  match measure {
-    :hertz => List
-      .filled_by(300, i => figures.three_digits(1000.0 * (F64(i - 136) / 24.0).exp2()))
-      .filter(hertz => hertz <= half_rate(rate))
-    :decibels => List.filled_by(201, i => F64(i - 80) / 2.0)
-    :factor => List.filled_by(201, i => F64(i - 100) / 50.0)
-    :milliseconds => List.filled_by(121, i => F64(i) / 8.0)
-    :samples => List.filled_by(rate * 15 / 1000 + 1, i => F64(i))
-    :quality => List.filled_by(61, i => figures.three_digits((F64(i - 20) / 8.0).exp2()))
-    :order => List.filled_by(8, i => F64(i + 1))
-    :crossover => [2.0, 4.0, 6.0, 8.0]
-  }
-}
-
-pub fn nearest_stop(numbers: [F64], wanted: F64) -> Int {
-  var nearest = 0
-  for i, number in numbers {
-    if (number - wanted).abs() < (numbers[nearest] - wanted).abs() { nearest = i }
-  }
-
-  nearest
 }
 
 pub fn written(measure: Measure, number: F64) -> Text {

@@ -1,6 +1,8 @@
 import random
+import ../signal/timing { Rate }
 import ./reading { sketch_of }
 import ./sketch { read_sketch }
+import ./stops { stops_for }
 
 test "every stop of every knob gives a sketch that's accepted, with the knob at that stop" {
   rate: Rate = each(8000, 11_025, 192_000)
@@ -12,6 +14,9 @@ test "every stop of every knob gives a sketch that's accepted, with the knob at 
     "lowpass 1k lr4",
     "allpass 1k order 1",
     "target 500 3 dB > target 102 0 dB > target 2.06k 0 dB > target 1k 6 dB",
+    "target 100 3 dB > target 100.0001 0 dB",
+    "peak 1 Hz -70.25 dB q 100",
+    "gain 2.02x",
     "tolerance 3 dB",
     "lowpass edge > let edge 500",
     "let edge 500>peak edge 3dB q2",
@@ -19,14 +24,12 @@ test "every stop of every knob gives a sketch that's accepted, with the knob at 
   text: Text = "rate {rate} # é\n{phrase}"
   command = command_at(text, text.size) else panic("there's no command")
   for slot, amount in command.amounts {
-    numbers = stops(command.word, amount, sketch_of(text))
-    for i, number in numbers {
-      (changed, cursor) = slid(text, text.size, slot, number) else panic("it didn't slide")
+    stops = stops_for(command.word, amount, sketch_of(text))
+    for i in 0..=stops.last_index() {
+      (changed, cursor) = slid(text, text.size, slot, stops.at(i)) else panic("it didn't slide")
       expect read_sketch(changed) is :accepted(_)
-      expect nearest_stop(
-        numbers,
-        command_at(changed, cursor)?.amounts.get(slot)?.number else -99.0,
-      ) == i
+      expect stops.index_near(command_at(changed, cursor)?.amounts.get(slot)?.number else -99.0)
+        == i
     }
   }
 }
@@ -72,13 +75,13 @@ test "a knob reaches any number that can be typed, in its usual steps and with n
     command = command_at(text, text.size) else panic("there's no command")
     slot = command.amounts.keys()[command.amounts.size - 1]
     amount = command.needed(slot)
-    numbers = stops(command.word, amount, sketch_of(text))
-    (here, last) = (nearest_stop(numbers, typed), numbers.size - 1)
-    expect numbers[0] <= typed <= numbers[last]
+    stops = stops_for(command.word, amount, sketch_of(text))
+    (here, last) = (stops.index_near(typed), stops.last_index())
+    expect stops.at(0) <= typed <= stops.at(last)
     for i in [0, max(here - 1, 0), here, min(here + 1, last), rng.below(last), last] {
-      number = numbers[i]
+      number = stops.at(i)
       if i < last {
-        expect 0.0 < numbers[i + 1] - number <= longest_step(amount.measure, number) + 1e-6
+        expect 0.0 < stops.at(i + 1) - number <= longest_step(amount.measure, number) + 1e-6
       }
 
       (changed, cursor) = slid(text, text.size, slot, number) else panic("it didn't slide")
@@ -86,6 +89,21 @@ test "a knob reaches any number that can be typed, in its usual steps and with n
       expect command_at(changed, cursor)?.amounts.get(slot)?.number.is_near(number, 1e-9) == true
     }
   }
+}
+
+test "a number within the usual range leaves that range as it is" {
+  (text, ends, last_index) = each(
+    ("lowpass 1234", [19.7, 8000.0], 208),
+    ("notch 19.7", [19.7, 8000.0], 208),
+    ("gain 3.3 dB", [-40.0, 60.0], 200),
+    ("gain -2x", [-2.0, 2.0], 200),
+    ("delay 4 ms", [0.0, 15.0], 120),
+    ("delay 4 samples", [0.0, 240.0], 240),
+    ("notch q 3 1k", [0.177, 32.0], 60),
+  )
+  command = command_at(text, text.size) else panic("there's no command")
+  stops = stops_for(command.word, command.amounts.values()[0], sketch_of(text))
+  expect stops.ends() == ends and stops.last_index() == last_index
 }
 
 expect command_at("split > aid:", 12) is none

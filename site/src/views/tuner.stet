@@ -1,7 +1,8 @@
 // Says what the phrase at the cursor does, and gives each of its amounts a slider.
 import ../notation/amounts { Amount }
-import ../notation/knobs { command_at, nearest_stop, stops, written }
+import ../notation/knobs { command_at, written }
 import ../notation/sketch { Sketch }
+import ../notation/stops { stops_for }
 import ../notation/words { Word }
 import ../pad
 
@@ -31,9 +32,32 @@ pub view Tuner(sketch: Sketch) {
 
 // `name` is that of the pitch that it slides, if it has one.
 view Knob(word: Word, name: Text?, amount: Amount, sketch: Sketch, on.turn: F64) {
-  live numbers = stops(word, amount, sketch)
+  // The ends of its range when it was last slid, so that sliding never shrinks it.
+  var held = List<F64>()
+  var has_focus = false
+
+  live stops = stops_for(word, amount, sketch, held: @held)
+  live subject = (word, amount.measure, amount.span.line)
   live label = if word == :tolerance { word.name } else { amount.measure.noun }
   live shown = written(amount.measure, amount.number)
+
+  task let_go_once_left {
+    restart on pad.text, pad.cursor
+
+    if not (pad.is_as_slid or @has_focus) { @held = [] }
+  }
+
+  // Undo or another tab can give it another amount while it has the focus.
+  task let_go_of_another_amount {
+    restart on @subject
+
+    @held = []
+  }
+
+  fn slide_to(index: Int) {
+    @held = @stops.ends()
+    on.turn(@stops.at(index))
+  }
 
   <div class="knob">
     if name is some(pitch) { <b>{pitch}</b> } else { <span class="muted">{@label}</span> }
@@ -42,9 +66,11 @@ view Knob(word: Word, name: Text?, amount: Amount, sketch: Sketch, on.turn: F64)
       aria-label={if name is some(pitch) { "{pitch} {@label}" } else { @label }}
       aria-valuetext={@shown}
       min="0"
-      max={@numbers.size - 1}
-      value={nearest_stop(@numbers, amount.number)}
-      on.input={on.turn(@numbers[value])}
+      max={@stops.last_index()}
+      value={@stops.index_near(amount.number)}
+      on.input={slide_to(value)}
+      on.focus={@has_focus = true}
+      on.blur={@has_focus = false}
     />
     <span>{@shown}</span>
   </div>

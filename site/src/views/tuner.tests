@@ -169,3 +169,12 @@ test "but not a move to another number, or the typing of one" {
   write(tab, "delay 4 ms")
   expect after_pressing(tab, "time", "end") == "delay 15 ms"
 }
+
+test "nor an Undo that gives the slider another kind of number" {
+  tab = open_with("delay 4 ms")
+  wait(1s)
+  write(tab, "gain -60 dB")
+  expect after_pressing(tab, "gain in dB", "right") == "gain -59.5 dB"
+  for key in ["ctrl+z", "home"] { tab.press(key) }
+  expect tab.value("Sketch") == "delay 0 ms"
+}
