@@ -1,5 +1,7 @@
 # Reviews
 
+The bug below is fixed, and the owner has settled all nine questions. README.md gives the rules as they now stand.
+
 ## 2027-01-08, after named pitches
 
 **No bug was found.** This was tried on the built site, in Chromium only:
