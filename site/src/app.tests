@@ -59,3 +59,23 @@ test "random use breaks nothing" {
   set_time_limit(120s)
   open_tab("/").run_random_steps(80)
 }
+
+test "README.md's example has five notches, meets its target and is within its budget" {
+  tab = open_with("""
+    rate 16 kHz
+    budget 6 ms
+    target 4 kHz 15 dB
+
+    split
+      aid: delay 4 ms > highshelf 2 kHz 15 dB
+      leak: lowpass 1 kHz  # vent
+    join
+    """)
+  expect heading(tab) == "Response at the output"
+  expect tab.texts(css(".notches")) == ["5 notches: 136 Hz 409 Hz 685 Hz 961 Hz 1.23 kHz"]
+  expect tab.texts(css(".target-verdict")) == ["All targets are met."]
+  expect tab.texts(css(".targets tbody tr")) == ["4 kHz +15 dB +14.4 dB −0.6 dB met"]
+  expect tab.texts(css(".verdict")) == ["Every route is within the budget of 6 ms (96 samples)."]
+  expect tab.texts(css(".routes tbody tr"))
+    == ["aid 64 4 ms 32 to spare", "leak 0 0 ms 96 to spare"]
+}

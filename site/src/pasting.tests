@@ -17,6 +17,12 @@ test "nor any other block, and nor does a minus sign" {
   expect problems("split\n{line}\njoin") == ["2: {hidden_block}"]
 }
 
+test "a minus sign makes no arrow, and a character of no width isn't a space" {
+  expect problems("gain 3 dB −> invert") == ["1: “-” can't be read here. Try “gain 12 dB”."]
+  expect problems("delay\u{200b}4 ms")
+    == ["1: “delay\u{200b}” isn't in the notation. Try “delay 2 ms”."]
+}
+
 test "pasted text is read, and a slider leaves the rest of it as it was typed" with test_tabs {
   above = "~~delay 4~ms\nlet edge~750~Hz\nlowpass~edge\n".replace("~", "\u{a0}")
   tab = open_with("{above}gain −6\u{a0}dB")

@@ -8,6 +8,17 @@ test "a point is named by its part and its branches" {
   ]
 }
 
+test "with no blocks, the one point is the input, unless a line is about the output" {
+  for text in ["", "rate 8k > budget 1 ms"] {
+    expect point_name(sketch_of(text), :input) == "at the input"
+  }
+
+  for text in ["target 1k 0 dB", "tolerance 3 dB", "let edge 1k"] {
+    expect point_name(sketch_of(text), :input) == "at the output"
+    expect point_name(sketch_of("{text} > mute"), :input) == "at the input"
+  }
+}
+
 fn settings_of(text: Str) -> Text {
   [:block(block)] = sketch_of(text).stages else panic("that isn't one block")
   settings(block, 16_000).join(", ")

@@ -98,6 +98,12 @@ test "a mistake in a let is blamed once, and not on the filters that use it" {
   expect alone.size == 1 and problems("lowpass edge\n{definition}\nhighpass edge") == alone
 }
 
+test "a let has a filter's limits, and isn't blamed for a mistake in the rate" {
+  expect problems("let edge 0.5 Hz\nlowpass edge") == ["1: A filter is tuned to 1 Hz or more."]
+  expect problems("rate 48\nlet top 30k\nlowpass top\ntarget 20k 0 dB")
+    == ["1: The rate is a whole number of hertz, from 8 kHz to 192 kHz."]
+}
+
 test "a filter with a named pitch can't pass for the start of a branch's name" (shape: Shape) {
   for gap in [" ", "\t", "\r", " \u{c} "] {
     expect problems("split\nlow: {shape.name} Edge{gap}high:\njoin\nlet edge 1k") == [

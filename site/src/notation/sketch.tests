@@ -1,5 +1,6 @@
 import random
 import ../examples { Example }
+import ../signal/chain { blocks_in }
 import ../signal/filter { Shape }
 import ../signal/response { Tone, response }
 import ../signal/routes { find_routes }
@@ -123,6 +124,13 @@ test "but a name may have one" {
     == ["“low, mid” 0", "“delay path, left” 0", "split-band 0"]
   expect routes_in("let edge 1k > split > ,: ;;: a;b: mute,: notch edge;: join")
     == ["“,” 0", ";; 0", "a;b 0", "“mute,” 0", "notch edge; 0"]
+}
+
+test "two marks at the end of a name are another word, but other marks and misspellings pass" {
+  expect problems("split\nmute,,:\njoin") == ["2: {hidden_block}"]
+  text = "let edge 1k\nsplit\ninvert/leak:\ninvret leak:\nlowpass egde, leak:\njoin"
+  expect routes_in(text) == ["invert/leak 0", "invret leak 0", "“lowpass egde, leak” 0"]
+  expect blocks_in(sketch_of(text).stages) == []
 }
 
 test "targets are kept by rising pitch, wherever they stand" {

@@ -69,9 +69,9 @@ fn in_steps(number: F64, per_unit: F64) -> F64 { (number * per_unit).round_to(6)
 pub fn Stops.last_index(self) -> Int {
   match self {
     :listed(numbers) => numbers.size - 1
-    :even(per_unit, low, high) =>
-      (in_steps(high, per_unit).ceil() - in_steps(low, per_unit).floor()).to_int()
-        else panic("a knob's range is finite")
+    :even(per_unit, low, high) => (
+      in_steps(high, per_unit).ceil() - in_steps(low, per_unit).floor()
+    ).to_int() else panic("a knob's range is finite")
   }
 }
 

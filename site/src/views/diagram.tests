@@ -20,6 +20,14 @@ test "a filter with a named pitch shows both the name and the pitch" {
     == ["lowpass edge 1 kHz lr4", "highpass edge 1 kHz lr4", "notch 1 kHz"]
 }
 
+test "a long name or caption is cut short in the diagram, but not in the table of routes" {
+  branch = "through the vent and dome: delay 1 ms > gain 3 dB # receiver and tubing resonance"
+  tab = open_with("split\n{branch}\njoin")
+  expect tab.texts(css(".tag")) == ["through the vent and …"]
+  expect tab.texts(css(".block")) == ["delay 16 samples 1 ms", "gain +3 dB receiver and tubing r…"]
+  expect tab.texts(css(".routes tbody tr > :first-child")) == ["through the vent and dome"]
+}
+
 test "pointing at a block plots it until the pointer leaves" {
   tab = open_with(two_ways)
   tab.hover(css(".block.filter"))

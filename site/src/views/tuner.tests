@@ -144,6 +144,38 @@ test "a slider steps from a number that's beyond its usual range, and back to it
   expect after_pressing(tab, slider, back) == typed
 }
 
+test "a pitch's slider ends at its last step under half the rate, unless a higher one is typed" {
+  tab = open_with("rate 20k\nlowpass 1k")
+  expect after_pressing(tab, "frequency", "end") == "rate 20k\nlowpass 9.79 kHz"
+  write(tab, "rate 20k\nlowpass 10k")
+  expect after_pressing(tab, "frequency", "left") == "rate 20k\nlowpass 9.79 kHz"
+  expect after_pressing(tab, "frequency", "right") == "rate 20k\nlowpass 10 kHz"
+}
+
+test "a q's slider runs from 0.177 to a typed 100" {
+  tab = open_with("notch 1k q 100")
+  for (key, q) in [("left", "98.7"), ("right", "100"), ("home", "0.177")] {
+    expect after_pressing(tab, "q", key) == "notch 1k q {q}"
+  }
+}
+
+test "a slider goes back to a number that's between two steps only if that's the end of its range" {
+  tab = open_with("delay 20.05 ms")
+  expect after_pressing(tab, "time", "left") == "delay 20 ms"
+  expect after_pressing(tab, "time", "right") == "delay 20.05 ms"
+  write(tab, "delay 4.05 ms")
+  expect after_pressing(tab, "time", "right") == "delay 4.125 ms"
+  expect after_pressing(tab, "time", "left") == "delay 4 ms"
+}
+
+test "a slider writes one sample in the singular" {
+  expect after_pressing(open_with("delay 2 samples"), "length", "left") == "delay 1 sample"
+}
+
+test "the rate has no slider" {
+  expect open_with("gain 3 dB\nrate 32 kHz").count(css("input[type=range]")) == 0
+}
+
 test "its range outlasts a drag, a pause, another slider and Undo" {
   tab = open_with("peak 10 Hz 70 dB")
   tab.point_at("gain in dB", 60.0, 10.0)

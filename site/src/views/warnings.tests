@@ -45,6 +45,14 @@ test "the warning is of the filters, and not of a let, a target or a mistake" {
   }
 }
 
+test "each filter on a line has its own warning, even if it's muted, until there's a mistake" {
+  text = "rate 44.1 kHz\nsplit\na: mute > lowpass 22.05k > notch 22050\nb:\njoin"
+  tab = open_with(text)
+  expect warned_lines(tab) == ["Line 3", "Line 3"]
+  write(tab, "{text}\ngain")
+  expect tab.texts(css(".problems li b")) == ["Line 6"] and warned_lines(tab) == []
+}
+
 test "it isn't a mistake, so nothing is gray and the sliders work" {
   tab = open_with("highshelf 8 kHz 12 dB")
   tab.resize(each(1280, 390), 800)
