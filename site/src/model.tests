@@ -11,8 +11,8 @@ import ./notation/reading { problems, sketch_of }
 import ./notation/sketch { read_sketch }
 import ./signal/chain { Effect, Stage }
 import ./signal/filter { Shape }
+import ./signal/ripple { delay_range }
 import ./signal/routes { count_routes, find_routes }
-import ./signal/sweep { delay_range }
 import ./signal/textbook { Complex, cookbook, from_poles, turn }
 
 type Way { names: List<Text> = [], samples: Int = 0, gain: Complex = Complex { re: 1.0 } }

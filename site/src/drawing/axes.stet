@@ -1,13 +1,13 @@
 // The plot's two scales. A position is a percentage, from the left or from the top.
 import ../notation/sketch { Sketch }
-import ../signal/sweep { tunings }
+import ../signal/chain { tunings_in }
 import ../signal/timing { half_rate }
 
 pub data PitchAxis { lowest: F64, highest: F64 }
 
 // It starts at 50 Hz, unless a filter needs more room below it.
 pub fn pitch_axis(sketch: Sketch) -> PitchAxis {
-  lowest = min(tunings(sketch.stages).map(it => it.hertz).min() else 100.0, 100.0) / 2.0
+  lowest = min(tunings_in(sketch.stages).map(it => it.hertz).min() else 100.0, 100.0) / 2.0
   PitchAxis { lowest, highest: half_rate(sketch.rate) }
 }
 

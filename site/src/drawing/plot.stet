@@ -3,7 +3,8 @@ import ../figures
 import ../notation/sketch { Point, Sketch }
 import ../signal/chain { Stage }
 import ../signal/checks { Check }
-import ../signal/sweep { Notch, delay_range, notches, pitches, without_muted_branches }
+import ../signal/ripple { delay_range, without_muted_branches }
+import ../signal/sweep { Notch, notches, pitches }
 import ../signal/timing { half_rate }
 import ./axes { PitchAxis, ValueAxis, axis_over, pitch_axis }
 import ./boxes { TargetBox, allowed_levels, box_for }

@@ -3,10 +3,9 @@ import math { tau }
 import ../figures
 import ../notation/sketch { Point, Sketch }
 import ../signal/chain { Stage }
-import ../signal/phasor { Phasor }
+import ../signal/phasor { Phasor, silent_level }
 import ../signal/points { heard_in_turn, sounds_like }
 import ../signal/response { Tone, heard_after, response, through }
-import ../signal/sweep { silent_level }
 import ../signal/timing { Rate }
 import ./labels
 

@@ -2,9 +2,9 @@ import random
 import ../examples { Example }
 import ../signal/chain { blocks_in }
 import ../signal/filter { Shape }
+import ../signal/phasor { silent_level }
 import ../signal/response { Tone, response }
 import ../signal/routes { find_routes }
-import ../signal/sweep { silent_level }
 import ./reading { hidden_block, problems, sketch_of }
 import ./words { Word }
 

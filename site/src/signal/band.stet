@@ -1,10 +1,10 @@
 // A chain's mean power across a band of pitches. Evenly spaced pitches would step over a narrow
 // peak, or land on every crest of a comb, so the band is cut into slices that follow the response.
 import math { tau }
-import ./chain { Stage }
-import ./phasor { Phasor }
+import ./chain { Stage, filters_in }
+import ./phasor { Phasor, silent_level }
 import ./response { Tone, response }
-import ./sweep { delay_range, filters, silent_level, without_muted_branches }
+import ./ripple { delay_range, without_muted_branches }
 import ./timing { Rate, half_rate }
 
 // A band that needs more slices than this isn't measured. The widest band has 990 ripples when its
@@ -62,7 +62,7 @@ pub type Meter {
 pub fn Meter.new(stages: [Stage], rate: Rate) -> Meter {
   heard = without_muted_branches(stages)
   (least, most) = delay_range(heard)
-  poles = filters(heard).flat_map(filter => filter.poles())
+  poles = filters_in(heard).flat_map(filter => filter.poles())
   Meter { stages: heard, rate, poles, samples_apart: most - least }
 }
 

@@ -1,5 +1,5 @@
 // An audio path is a chain of stages, each of which is a block or a split into parallel chains.
-import ./filter { Decibels, Filter }
+import ./filter { Decibels, Filter, Tuning }
 import ./timing { Length, Rate, Samples }
 
 // Every block, split, branch and join has an id of its own. It also names the point in the path
@@ -37,6 +37,15 @@ pub fn blocks_in(stages: [Stage]) -> List<Block> {
     :block(block) => [block]
     :split(_, branches, _) => branches.flat_map(branch => blocks_in(branch.chain))
   })
+}
+
+pub fn filters_in(stages: [Stage]) -> List<Filter> {
+  blocks_in(stages)
+    .filter_map(block => if block.effect is :filter(tuned) { some(tuned) } else { none })
+}
+
+pub fn tunings_in(stages: [Stage]) -> List<Tuning> {
+  filters_in(stages).map(filter => filter.tuning)
 }
 
 // Whether every block, however deep in the splits, was made for this rate.

@@ -6,6 +6,9 @@ pub data Phasor { re: F64, im: F64 }
 pub const unchanged = Phasor { re: 1.0, im: 0.0 }
 pub const silence = Phasor { re: 0.0, im: 0.0 }
 
+// Anything weaker than this many decibels is treated as silence.
+pub const silent_level = -240.0
+
 // A sum that's this much weaker than one of its parts is only rounding error.
 const rounding_error = 1e-12
 

@@ -1,7 +1,8 @@
 // Chooses the pitches at which to plot a chain, and finds its notches. Evenly spaced pitches would
 // step over narrow notches, and would turn a fine comb into a false, slow wave.
-import ./chain { Stage, blocks_in }
-import ./filter { Filter, Tuning }
+import ./chain { Stage, tunings_in }
+import ./filter { Tuning }
+import ./phasor { silent_level }
 import ./response { Tone, response }
 import ./timing { Rate, half_rate }
 
@@ -18,47 +19,6 @@ const narrowest_gap = 0.001
 // A dip counts as a notch if the level is this many decibels higher on both sides of it.
 const notch_depth = 6.0
 
-// Anything weaker than this many decibels is treated as silence.
-pub const silent_level = -240.0
-
-// The least and the most declared delay of any route, in samples.
-pub fn delay_range(stages: [Stage]) -> (Int, Int) {
-  var least = 0, most = 0
-  for stage in stages {
-    ranges: List<(Int, Int)> = match stage {
-      :block(block) => [(block.delay(), block.delay())]
-      :split(_, branches, _) => branches.map(branch => delay_range(branch.chain))
-    }
-
-    least += ranges.map(range => range.0).min() else 0
-    most += ranges.map(range => range.1).max() else 0
-  }
-
-  (least, most)
-}
-
-// A branch that has a mute in it adds nothing to its join, and so makes no ripple.
-pub fn without_muted_branches(take stages: List<Stage>) -> List<Stage> {
-  var kept = stages
-  for edit stage in kept {
-    if edit stage is :split(_, branches, _) {
-      branches.retain(
-        branch => not branch.chain.any(it => it is :block(block) and block.effect is :mute)
-      )
-      for edit branch in branches { branch.chain = without_muted_branches(branch.chain) }
-    }
-  }
-
-  kept
-}
-
-pub fn tunings(stages: [Stage]) -> List<Tuning> { filters(stages).map(filter => filter.tuning) }
-
-pub fn filters(stages: [Stage]) -> List<Filter> {
-  blocks_in(stages)
-    .filter_map(block => if block.effect is :filter(tuned) { some(tuned) } else { none })
-}
-
 // Rising pitches that are close enough to follow the ripple of a delay of `samples`. They stop
 // short of half the rate if that would take too many. They begin below `lowest`, since a notch just
 // above it has one of its sides there.
@@ -72,7 +32,7 @@ pub fn pitches(stages: [Stage], rate: Rate, lowest: F64, samples: Int) -> List<F
     found.push(hertz)
   }
 
-  for tuned in tunings(stages).flat_map(tuning => pitches_about(tuning)) {
+  for tuned in tunings_in(stages).flat_map(tuning => pitches_about(tuning)) {
     if lowest < tuned < hertz and not found.has(tuned) { found.push(tuned) }
   }
 
@@ -80,7 +40,8 @@ pub fn pitches(stages: [Stage], rate: Rate, lowest: F64, samples: Int) -> List<F
   found += List.filled_by(run_up, i => lowest - F64(i + 1) * first_step).filter(it => it > 0.0)
 
   // The extra pitches are too close together to draw, so only the turns that they reveal are kept.
-  searched = in_order(found + pitches_near_half(tunings(stages), highest).filter(it => it < hertz))
+  searched =
+    in_order(found + pitches_near_half(tunings_in(stages), highest).filter(it => it < hertz))
   in_order(found + turns(stages, rate, searched))
 }
 

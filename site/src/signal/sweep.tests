@@ -1,4 +1,5 @@
 import ../notation/reading { sketch_of }
+import ./ripple { delay_range }
 
 fn sweep_of(stages: [Stage]) -> List<F64> {
   (least, most) = delay_range(stages)
@@ -9,10 +10,6 @@ fn notches_in(text: Str) -> List<Notch> {
   stages = sketch_of(text).stages
   notches(stages, 16_000, sweep_of(stages))
 }
-
-expect delay_range(
-  sketch_of("delay 1 ms > split > a: delay 2 ms > b: delay 1 sample > join").stages
-) == (17, 48)
 
 test "every notch of a comb is found, at its full depth" {
   found = notches_in("split > aid: delay 8 ms > leak: gain 0.99x > join")
