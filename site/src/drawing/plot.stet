@@ -3,8 +3,9 @@ import ../figures
 import ../notation/sketch { Point, Sketch }
 import ../signal/chain { Stage }
 import ../signal/checks { Check }
+import ../signal/notches { Notch, notches }
 import ../signal/ripple { delay_range, without_muted_branches }
-import ../signal/sweep { Notch, notches, pitches }
+import ../signal/sweep { pitches }
 import ../signal/timing { half_rate }
 import ./axes { PitchAxis, ValueAxis, axis_over, pitch_axis }
 import ./boxes { TargetBox, allowed_levels, box_for }

@@ -8,7 +8,7 @@ import ../figures
 import ../notation/sketch { Sketch }
 import ../pad
 import ../signal/checks { Check }
-import ../signal/sweep { Notch }
+import ../signal/notches { Notch }
 import ./dial { Dial }
 import ./graph { Graph }
 import ./listen { Listen }
