@@ -5,8 +5,8 @@ import ../signal/filter { Decibels, Filter, Order, Quality, Shape, Slope, Tuning
 import ../signal/prescription { Target, Tolerance, lowest_target }
 import ../signal/timing { Length, Rate, Samples, Ticks, half_rate, time_places }
 import ./amounts { Amount, amounts, tokens }
-import ./names { name_given, name_used }
 import ./phrases { Phrase, Problem, Span }
+import ./pitch_names { pitch_name_given, pitch_name_used }
 import ./words { Slot, Word, slot_for }
 
 // `name` is the one that a `let` gives, or that a filter uses.
@@ -20,8 +20,8 @@ pub fn read_command(phrase: Phrase) -> Command {
 
   words = tokens(phrase)
   word = Word.from_name(words[0].text) else fail phrase.problem(unknown(words[0].text))
-  used = name_used(words)
-  name = if word == :let { name_given(words) } else { used }
+  used = pitch_name_used(words)
+  name = if word == :let { pitch_name_given(words) } else { used }
   starts_in_hertz = slot_for(word, :hertz) is not none and used is none
   given = amounts(words[1 + Int(name is not none)..], starts_in_hertz) catch problem {
     fail Problem { ..problem, message: "{problem.message} Try “{word.example}”." }

@@ -15,7 +15,7 @@ pub fn command_at(text: Str, cursor: Size) -> Command? {
 
   all = phrases(text)
   phrase = all[try span_at(all.map(it => it.span), text, cursor)]
-  if phrase.is_name { return none }
+  if phrase.is_branch_name { return none }
   with_pitch(read_command(phrase), pitches_in(all)) catch _ { return none }
 }
 

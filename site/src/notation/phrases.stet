@@ -8,7 +8,7 @@ pub data Span { line: Size, start: Size, end: Size }
 pub data Problem { span: Span, message: Text }
 
 // The comment on a line is the caption of its last phrase. Both have only plain spaces.
-pub data Phrase { text: Text, span: Span, is_name: Bool, caption: Text = "" }
+pub data Phrase { text: Text, span: Span, is_branch_name: Bool, caption: Text = "" }
 
 pub fn Phrase.problem(self, message: Str) -> Problem { Problem { span: @span, message } }
 
@@ -36,11 +36,11 @@ fn phrases_in(code: Str, line: Size, line_start: Size) -> List<Phrase> {
     if at < plain.size and plain[at] is not ('>' | ':') { continue }
     piece = plain[from..at].trim_start()
     text = piece.trim_end()
-    is_name = at < plain.size and plain[at] == ':'
+    is_branch_name = at < plain.size and plain[at] == ':'
     start = line_start + at - piece.size
-    end = if is_name { line_start + at + 1 } else { start + text.size }
+    end = if is_branch_name { line_start + at + 1 } else { start + text.size }
     if end > start {
-      found.push(Phrase { text, span: Span { line, start, end }, is_name })
+      found.push(Phrase { text, span: Span { line, start, end }, is_branch_name })
     }
 
     from = at + 1

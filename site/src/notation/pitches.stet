@@ -3,8 +3,8 @@ import ../signal/filter { Shape }
 import ../signal/timing { Rate }
 import ./amounts { Amount, tokens }
 import ./commands { Command, read_command }
-import ./names { name_given }
 import ./phrases { Phrase, Problem }
+import ./pitch_names { pitch_name_given }
 import ./words { Slot }
 
 // What the first `let` for a name says. The amount keeps its place in that `let`.
@@ -31,7 +31,7 @@ pub fn pitches_in(all: [Phrase]) -> Pitches {
 
 // Whether this phrase is a `let` for that name, and has that amount.
 pub spec fn gives(phrase: Phrase, name: Str, pitch: Amount) -> Bool {
-  not phrase.is_name
+  not phrase.is_branch_name
     and read_command(phrase) returns command
     and command.word == :let
     and command.name == name
@@ -41,14 +41,14 @@ pub spec fn gives(phrase: Phrase, name: Str, pitch: Amount) -> Bool {
 
 // A `let` with no proper name defines nothing, and is reported when its turn comes to be read.
 fn defined_by(phrase: Phrase) -> (Text, Definition)? {
-  if phrase.is_name { return none }
-  name = try (name_given(tokens(phrase)) catch _ { return none })
+  if phrase.is_branch_name { return none }
+  name = try (pitch_name_given(tokens(phrase)) catch _ { return none })
   pitch = read_command(phrase).needed(:size) catch problem { return (name, :mistake(problem)) }
   (name, :pitch(pitch))
 }
 
 // The name that a `let` gives, so long as no earlier one has given it.
-pub fn new_name(command: Command, pitches: Pitches) -> Text {
+pub fn new_pitch_name(command: Command, pitches: Pitches) -> Text {
   pitch = command.needed(:size)
   name = command.name else panic("a let has a name before its pitch")
   if pitches.get(name) is some(:pitch(first)) and first == pitch { return name }

@@ -2,13 +2,13 @@
 import ../signal/chain { Block, Id, Stage, runs_at }
 import ../signal/points { parts_with, sounds_like, upstream }
 import ../signal/prescription { Clash, Prescription }
-import ../signal/routes { count_routes, longest_name, most_bytes_of_names, most_routes }
+import ../signal/routes { count_routes, longest_route_name, most_bytes_of_route_names, most_routes }
 import ../signal/timing { Length, Rate, highest_rate }
 import ./amounts { tokens }
 import ./knobs { about_output_at }
-import ./names { name_used }
 import ./nesting { Misplaced, Nesting }
 import ./phrases { Phrase, Problem, Span, phrases, span_at }
+import ./pitch_names { pitch_name_used }
 import ./pitches { Pitches, pitches_in }
 import ./statements { read_statement, typed_rate }
 
@@ -152,7 +152,7 @@ fn rate_in(all: [Phrase]) -> Rate {
   }
 
   // Mistakes are reported later. While the rate has one, no filter is blamed for it.
-  has_mistake = all.any(it => not it.is_name and it.text.lower_ascii().starts_with("rate"))
+  has_mistake = all.any(it => not it.is_branch_name and it.text.lower_ascii().starts_with("rate"))
   if has_mistake { highest_rate } else { usual_rate }
 }
 
@@ -192,8 +192,8 @@ fn Reader.add(edit self, phrase: Phrase) {
   }
 
   statement = read_statement(phrase, @rate, @pitches) catch problem {
-    // A name that's refused still begins its branch, so that its blocks and its join aren't blamed.
-    if phrase.is_name and not phrase.text.is_empty() {
+    // A branch whose name is refused is still begun, so that its blocks and its join aren't blamed.
+    if phrase.is_branch_name and not phrase.text.is_empty() {
       @nesting.branch(@new_id(phrase), phrase.text) catch _ { fail problem }
     }
 
@@ -215,7 +215,7 @@ fn Reader.add(edit self, phrase: Phrase) {
       id: @new_id(phrase),
       effect,
       caption: phrase.caption,
-      pitch_name: name_used(tokens(phrase)),
+      pitch_name: pitch_name_used(tokens(phrase)),
     }))
   }
 }
@@ -263,7 +263,7 @@ fn why_unlistable(stages: [Stage]) -> Text? {
     return "There are too many routes to list. The most is {most_routes}."
   }
 
-  if count * longest_name(stages) > most_bytes_of_names {
+  if count * longest_route_name(stages) > most_bytes_of_route_names {
     return "The routes' names are too long to list. Shorten the branches' names."
   }
 

@@ -4,9 +4,9 @@ import ../signal/prescription { Target, Tolerance }
 import ../signal/timing { Length, Rate }
 import ./amounts { tokens }
 import ./commands { Command, read_command }
-import ./names { name_used }
 import ./phrases { Phrase }
-import ./pitches { Pitches, new_name, with_pitch }
+import ./pitch_names { pitch_name_used }
+import ./pitches { Pitches, new_pitch_name, with_pitch }
 import ./words { Word }
 
 pub type Statement =
@@ -25,7 +25,7 @@ pub fn read_statement(phrase: Phrase, rate: Rate, pitches: Pitches) -> Statement
   claim if succeeds and result is :block(:filter(tuned)) { tuned.tuning.hertz <= F64(rate) / 2.0 }
   claim if succeeds and result is :block(effect) { suits(effect, rate) }
   claim if succeeds and result is :target(target) { target.hertz <= F64(rate) / 2.0 }
-  claim if succeeds and not phrase.is_name {
+  claim if succeeds and not phrase.is_branch_name {
     with_pitch(read_command(phrase), pitches) returns typed and is_as_typed(result, typed)
   }
 
@@ -38,7 +38,7 @@ pub fn read_statement(phrase: Phrase, rate: Rate, pitches: Pitches) -> Statement
     typed_rate(phrase) == if result is :rate(given) { some(given) } else { none }
   }
 
-  if phrase.is_name { return :branch(read_name(phrase, pitches)) }
+  if phrase.is_branch_name { return :branch(read_branch_name(phrase, pitches)) }
 
   command = with_pitch(read_command(phrase), pitches)
   match command.word {
@@ -46,7 +46,7 @@ pub fn read_statement(phrase: Phrase, rate: Rate, pitches: Pitches) -> Statement
     :budget => :budget(command.length())
     :target => :target(command.target(rate))
     :tolerance => :tolerance(command.tolerance())
-    :let => :pitch(new_name(command, pitches), command.pitch(rate))
+    :let => :pitch(new_pitch_name(command, pitches), command.pitch(rate))
     :split => :split
     :join => :join
     :gain => :block(command.gain())
@@ -67,7 +67,7 @@ pub fn read_statement(phrase: Phrase, rate: Rate, pitches: Pitches) -> Statement
   }
 }
 
-fn read_name(phrase: Phrase, pitches: Pitches) -> Text {
+fn read_branch_name(phrase: Phrase, pitches: Pitches) -> Text {
   // Names that differ only in their spacing would look the same on the page.
   name = phrase.text.words().list().join(" ")
   if name.is_empty() {
@@ -95,7 +95,7 @@ fn hides_block(name: Phrase, pitches: Pitches) -> Bool {
   ending = name.text[spaced.trim_end().size..]
   part_count = parts.size + Int(ending.count(",") + ending.count(";") > 1)
   stands_alone = word is :split | :join | :invert | :mute
-  is_tuned = name_used(words) is some(used) and pitches.has(used)
+  is_tuned = pitch_name_used(words) is some(used) and pitches.has(used)
   spaced.bytes.any(byte => byte.is_digit())
     or (stands_alone and part_count > 1)
     or (is_tuned and part_count > 2)
@@ -103,7 +103,7 @@ fn hides_block(name: Phrase, pitches: Pitches) -> Bool {
 
 // The rate that a phrase gives, which can be read before the sketch's rate is known.
 pub fn typed_rate(phrase: Phrase) -> Rate? {
-  if phrase.is_name { return none }
+  if phrase.is_branch_name { return none }
   command = read_command(phrase) catch _ { return none }
   if command.word != :rate { return none }
   command.rate() catch _ { return none }

@@ -7,7 +7,7 @@ import ./walks { Step, is_walk, walks }
 pub const most_routes = 1024
 
 // A branch's name is repeated in every route that takes it, and too much text freezes the page.
-pub const most_bytes_of_names = 1_000_000
+pub const most_bytes_of_route_names = 1_000_000
 
 pub type Route { pub readonly steps: List<Step>, pub readonly samples: Int }
   claim @samples == declared_delay(@steps)
@@ -81,11 +81,11 @@ pub fn find_routes(stages: [Stage], rate: Rate, budget: Length?) -> Routes {
 }
 
 // No route's name has more bytes than this, leaving aside "direct".
-pub fn longest_name(stages: [Stage]) -> Int {
+pub fn longest_route_name(stages: [Stage]) -> Int {
   var size = 0
   for stage in stages {
     :split(_, branches, _) = stage else continue
-    sizes = branches.map(branch => set_off(branch.name).size + longest_name(branch.chain))
+    sizes = branches.map(branch => set_off(branch.name).size + longest_route_name(branch.chain))
     size += arrow.size + (sizes.max() else 0)
   }
 

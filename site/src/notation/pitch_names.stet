@@ -4,11 +4,11 @@ import ./amounts { Token, is_unit }
 import ./phrases { Problem, Span }
 import ./words { Word }
 
-const longest_name = 20
+const longest_pitch_name = 20
 
-fn why_not_a_name(text: Str) -> Text? {
-  if text.size > longest_name or not text.bytes.all(byte => byte is 'a'..='z') {
-    return "A pitch's name is one to {longest_name} letters from a to z. Try “{Word.let.example}”."
+fn why_not_a_pitch_name(text: Str) -> Text? {
+  if text.size > longest_pitch_name or not text.bytes.all(byte => byte is 'a'..='z') {
+    return "A pitch's name is one to {longest_pitch_name} letters from a to z. Try “{Word.let.example}”."
   }
 
   if Word.from_name(text) is not none or is_unit(text) {
@@ -19,13 +19,13 @@ fn why_not_a_name(text: Str) -> Text? {
 }
 
 // The name that a `let` gives.
-pub fn name_given(words: [Token]) -> Text? {
+pub fn pitch_name_given(words: [Token]) -> Text? {
   [first, name, ..] = words else return none
   if first.text != Word.let.name { return none }
 
   // A token ends at a digit, but "let f1" isn't meant as 1 Hz.
   runs_on = words.get(2) is some(next) and next.span.start == name.span.end
-  if why_not_a_name(if runs_on { "{name.text}{words[2].text}" } else { name.text })
+  if why_not_a_pitch_name(if runs_on { "{name.text}{words[2].text}" } else { name.text })
       is some(message) {
     fail Problem { span: name.span, message }
   }
@@ -34,8 +34,8 @@ pub fn name_given(words: [Token]) -> Text? {
 }
 
 // The name that a filter has in place of its pitch.
-pub fn name_used(words: [Token]) -> Text? {
+pub fn pitch_name_used(words: [Token]) -> Text? {
   [first, name, ..] = words else return none
   is_filter = Shape.from_name(first.text) is not none
-  if is_filter and why_not_a_name(name.text) is none { name.text } else { none }
+  if is_filter and why_not_a_pitch_name(name.text) is none { name.text } else { none }
 }
