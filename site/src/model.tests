@@ -345,7 +345,7 @@ test "sliding a name from its let or any of its filters is like retyping each of
     (before, after) = (sketch_of(draft.text), sketch_of(text))
     expect effects_in(after.stages) == effects_in(sketch_of(draft.with_numbers(pitches)).stages)
     expect after.point_at(text, cursor) == before.point_at(draft.text, phrase.span.end)
-    expect command_at(text, cursor)?.name == name.lower_ascii()
+    expect command_at(text, cursor)?.naming.pitch_name() == name.lower_ascii()
   }
 }
 

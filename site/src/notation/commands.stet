@@ -1,29 +1,32 @@
 // A command is a word and its amounts. This checks each amount, and gives the command its meaning.
 import ../figures
 import ../signal/chain { Effect }
-import ../signal/filter { Decibels, Filter, Order, Quality, Shape, Slope, Tuning }
+import ../signal/filter {
+  Decibels, Filter, Mistuned, Order, Quality, Shape, Slope, Tuning, check_pitch,
+}
 import ../signal/prescription { Target, Tolerance, lowest_target }
 import ../signal/timing { Length, Rate, Samples, Ticks, half_rate, time_places }
 import ./amounts { Amount, amounts, tokens }
 import ./phrases { Phrase, Problem, Span }
-import ./pitch_names { pitch_name_given, pitch_name_used }
+import ./pitch_names { Naming, naming_in }
 import ./words { Slot, Word, slot_for }
 
-// `name` is the one that a `let` gives, or that a filter uses.
-pub data Command { word: Word, name: Text?, span: Span, amounts: Map<Slot, Amount> }
+pub data Command { word: Word, naming: Naming, span: Span, amounts: Map<Slot, Amount> }
 
 pub fn read_command(phrase: Phrase) -> Command {
-  // A filter never has both a name and a number for its pitch.
-  claim if succeeds and result.word != :let and result.name is not none {
-    not result.amounts.has(:size)
+  // Only a `let` gives a name, and it never uses one.
+  claim if succeeds and result.naming is not :unnamed {
+    (result.naming is :given(_)) == (result.word == :let)
   }
+
+  // A filter never has both a name and a number for its pitch.
+  claim if succeeds and result.naming is :used(_) { not result.amounts.has(:size) }
 
   words = tokens(phrase)
   word = Word.from_name(words[0].text) else fail phrase.problem(unknown(words[0].text))
-  used = pitch_name_used(words)
-  name = if word == :let { pitch_name_given(words) } else { used }
-  starts_in_hertz = slot_for(word, :hertz) is not none and used is none
-  given = amounts(words[1 + Int(name is not none)..], starts_in_hertz) catch problem {
+  naming = naming_in(words)
+  starts_in_hertz = slot_for(word, :hertz) is not none and naming is not :used(_)
+  given = amounts(words[1 + Int(naming is not :unnamed)..], starts_in_hertz) catch problem {
     fail Problem { ..problem, message: "{problem.message} Try “{word.example}”." }
   }
 
@@ -32,7 +35,7 @@ pub fn read_command(phrase: Phrase) -> Command {
     slot = slot_for(word, amount.measure) else fail amount.problem(
       "“{word.name}” takes no {amount.measure.noun}. Try “{word.example}”."
     )
-    if slot == :size and used is not none {
+    if slot == :size and naming is :used(_) {
       fail amount.problem("This {word.name} already has its frequency.")
     }
 
@@ -43,7 +46,7 @@ pub fn read_command(phrase: Phrase) -> Command {
     slots[slot] = amount
   }
 
-  Command { word, name, span: phrase.span, amounts: slots }
+  Command { word, naming, span: phrase.span, amounts: slots }
 }
 
 fn unknown(typed: Str) -> Text {
@@ -110,20 +113,21 @@ pub fn Command.filter(self, shape: Shape, rate: Rate) -> Effect {
   var tuning = Tuning { shape, hertz: frequency.number }
   if slot_for(@word, :decibels) is some(slot) { tuning.decibels = decibels(@needed(slot)) }
   if @amounts.get(:slope) is some(amount) { tuning.slope = slope(amount) }
-  tuned = Filter(tuning, rate) catch reason {
-    fail frequency.problem(match reason {
-      :too_low => "A filter is tuned to 1 Hz or more."
-      :beyond_half_rate => beyond_half(rate, tuning.hertz)
-    })
-  }
-
-  :filter(tuned)
+  :filter(Filter(tuning, rate) catch reason { fail mistuned(frequency, reason, rate) })
 }
 
 // A named pitch has to suit a filter, whether or not one uses it.
 pub fn Command.pitch(self, rate: Rate) -> F64 {
-  _ = @filter(:lowpass, rate)
-  @needed(:size).number
+  frequency = @needed(:size)
+  check_pitch(frequency.number, rate) catch reason { fail mistuned(frequency, reason, rate) }
+  frequency.number
+}
+
+fn mistuned(frequency: Amount, reason: Mistuned, rate: Rate) -> Problem {
+  frequency.problem(match reason {
+    :too_low => "A filter is tuned to 1 Hz or more."
+    :beyond_half_rate => beyond_half(rate, frequency.number)
+  })
 }
 
 pub fn Command.target(self, rate: Rate) -> Target {

@@ -8,7 +8,7 @@ import ./words { Slot }
 
 pub fn command_at(text: Str, cursor: Size) -> Command? {
   // A named pitch's knob turns the amount in a `let` for that name, and no other.
-  claim if result is some(command) and command.word != :let and command.name is some(name) {
+  claim if result is some(command) and command.naming is :used(name) {
     command.amounts.get(:size) is some(pitch)
       and any phrase in phrases(text) { gives(phrase, name, pitch) }
   }

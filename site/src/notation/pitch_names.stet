@@ -6,6 +6,18 @@ import ./words { Word }
 
 const longest_pitch_name = 20
 
+// A `let` gives a pitch its name, and a filter may use that name in place of a number.
+pub type Naming = unnamed | given(Text) | used(Text)
+
+pub fn Naming.pitch_name(self) -> Text? {
+  if self is :given(name) | :used(name) { name } else { none }
+}
+
+pub fn naming_in(words: [Token]) -> Naming {
+  if pitch_name_given(words) is some(name) { return :given(name) }
+  if pitch_name_used(words) is some(name) { :used(name) } else { :unnamed }
+}
+
 fn why_not_a_pitch_name(text: Str) -> Text? {
   if text.size > longest_pitch_name or not text.bytes.all(byte => byte is 'a'..='z') {
     return "A pitch's name is one to {longest_pitch_name} letters from a to z. Try “{Word.let.example}”."
@@ -18,7 +30,6 @@ fn why_not_a_pitch_name(text: Str) -> Text? {
   none
 }
 
-// The name that a `let` gives.
 pub fn pitch_name_given(words: [Token]) -> Text? {
   [first, name, ..] = words else return none
   if first.text != Word.let.name { return none }
@@ -33,7 +44,6 @@ pub fn pitch_name_given(words: [Token]) -> Text? {
   name.text
 }
 
-// The name that a filter has in place of its pitch.
 pub fn pitch_name_used(words: [Token]) -> Text? {
   [first, name, ..] = words else return none
   is_filter = Shape.from_name(first.text) is not none

@@ -33,8 +33,7 @@ pub fn pitches_in(all: [Phrase]) -> Pitches {
 pub spec fn gives(phrase: Phrase, name: Str, pitch: Amount) -> Bool {
   not phrase.is_branch_name
     and read_command(phrase) returns command
-    and command.word == :let
-    and command.name == name
+    and command.naming == :given(name)
     and command.amounts.get(:size) is some(typed)
     and identical(typed, pitch)
 }
@@ -50,21 +49,21 @@ fn defined_by(phrase: Phrase) -> (Text, Definition)? {
 // The name that a `let` gives, so long as no earlier one has given it.
 pub fn new_pitch_name(command: Command, pitches: Pitches) -> Text {
   pitch = command.needed(:size)
-  name = command.name else panic("a let has a name before its pitch")
+  :given(name) = command.naming else panic("a let has a name before its pitch")
   if pitches.get(name) is some(:pitch(first)) and first == pitch { return name }
   fail Problem { span: command.span, message: "There's already a pitch named “{name}”." }
 }
 
 // A filter that uses a name takes the amount from that name's `let`, or else that `let`'s mistake.
 pub fn with_pitch(command: Command, pitches: Pitches) -> Command {
-  claim if command.word == :let or command.name is none { succeeds and identical(result, command) }
+  claim if command.naming is not :used(_) { succeeds and identical(result, command) }
   claim if succeeds {
     identical(result, Command { ..command, amounts: result.amounts }) and every slot: Slot {
       slot == :size or identical(result.amounts.get(slot), command.amounts.get(slot))
     }
   }
 
-  claim if command.word != :let and command.name is some(name) and not command.amounts.has(:size) {
+  claim if command.naming is :used(name) and not command.amounts.has(:size) {
     if pitches.get(name) is some(:pitch(pitch)) {
       succeeds and identical(result.amounts.get(:size), some(pitch))
     } else {
@@ -72,8 +71,7 @@ pub fn with_pitch(command: Command, pitches: Pitches) -> Command {
     }
   }
 
-  if command.word == :let { return command }
-  name = command.name else return command
+  :used(name) = command.naming else return command
   match pitches.get(name) {
     some(:pitch(pitch)) => {
       // The pitch comes first, as it's written, which is the order of the sliders.
@@ -101,8 +99,8 @@ pub proof fn a_name_is_its_number(
   shape: Shape,
   rate: Rate,
 ) {
-  require named.word == plain.word and named.word != :let and not named.amounts.has(:size)
-  require named.name is some(name)
+  require named.word == plain.word and not named.amounts.has(:size)
+  require named.naming is :used(name)
     and pitches.get(name) is some(:pitch(pitch))
     and say_the_same(pitch, plain.amounts.get(:size))
   require say_the_same(named.amounts.get(:height), plain.amounts.get(:height))

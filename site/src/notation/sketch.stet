@@ -4,11 +4,9 @@ import ../signal/points { parts_with, sounds_like, upstream }
 import ../signal/prescription { Clash, Prescription }
 import ../signal/routes { count_routes, longest_route_name, most_bytes_of_route_names, most_routes }
 import ../signal/timing { Length, Rate, highest_rate }
-import ./amounts { tokens }
 import ./knobs { about_output_at }
 import ./nesting { Misplaced, Nesting }
 import ./phrases { Phrase, Problem, Span, phrases, span_at }
-import ./pitch_names { pitch_name_used }
 import ./pitches { Pitches, pitches_in }
 import ./statements { read_statement, typed_rate }
 
@@ -211,11 +209,11 @@ fn Reader.add(edit self, phrase: Phrase) {
     :split => @nesting.split(@new_id(phrase))
     :branch(name) => @nesting.branch(@new_id(phrase), name)
     :join => @nesting.join(@new_id(phrase))
-    :block(effect) => @nesting.add(:block(Block {
+    :block(effect, pitch_name) => @nesting.add(:block(Block {
       id: @new_id(phrase),
       effect,
       caption: phrase.caption,
-      pitch_name: pitch_name_used(tokens(phrase)),
+      pitch_name,
     }))
   }
 }

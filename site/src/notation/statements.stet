@@ -1,5 +1,6 @@
 // What one phrase says, given the sketch's rate and its named pitches.
 import ../signal/chain { Effect, suits }
+import ../signal/filter { Shape }
 import ../signal/prescription { Target, Tolerance }
 import ../signal/timing { Length, Rate }
 import ./amounts { tokens }
@@ -18,12 +19,15 @@ pub type Statement =
   | split
   | branch(Text)
   | join
-  | block(Effect)
+  | block(effect: Effect, pitch_name: Text?)
 
 pub fn read_statement(phrase: Phrase, rate: Rate, pitches: Pitches) -> Statement {
   // However a filter is written, it isn't let through if it's tuned beyond half this rate.
-  claim if succeeds and result is :block(:filter(tuned)) { tuned.tuning.hertz <= F64(rate) / 2.0 }
-  claim if succeeds and result is :block(effect) { suits(effect, rate) }
+  claim if succeeds and result is :block(:filter(tuned), _) {
+    tuned.tuning.hertz <= F64(rate) / 2.0
+  }
+
+  claim if succeeds and result is :block(effect, _) { suits(effect, rate) }
   claim if succeeds and result is :target(target) { target.hertz <= F64(rate) / 2.0 }
   claim if succeeds and not phrase.is_branch_name {
     with_pitch(read_command(phrase), pitches) returns typed and is_as_typed(result, typed)
@@ -49,22 +53,26 @@ pub fn read_statement(phrase: Phrase, rate: Rate, pitches: Pitches) -> Statement
     :let => :pitch(new_pitch_name(command, pitches), command.pitch(rate))
     :split => :split
     :join => :join
-    :gain => :block(command.gain())
-    :invert => :block(:invert)
-    :mute => :block(:mute)
+    :gain => :block(command.gain(), none)
+    :invert => :block(:invert, none)
+    :mute => :block(:mute, none)
     :delay => {
       typed = command.length()
-      :block(:delay(typed.as_delay(rate), typed))
+      :block(:delay(typed.as_delay(rate), typed), none)
     }
-    :lowpass => :block(command.filter(:lowpass, rate))
-    :highpass => :block(command.filter(:highpass, rate))
-    :bandpass => :block(command.filter(:bandpass, rate))
-    :notch => :block(command.filter(:notch, rate))
-    :allpass => :block(command.filter(:allpass, rate))
-    :peak => :block(command.filter(:peak, rate))
-    :lowshelf => :block(command.filter(:lowshelf, rate))
-    :highshelf => :block(command.filter(:highshelf, rate))
+    :lowpass => filter_block(command, :lowpass, rate)
+    :highpass => filter_block(command, :highpass, rate)
+    :bandpass => filter_block(command, :bandpass, rate)
+    :notch => filter_block(command, :notch, rate)
+    :allpass => filter_block(command, :allpass, rate)
+    :peak => filter_block(command, :peak, rate)
+    :lowshelf => filter_block(command, :lowshelf, rate)
+    :highshelf => filter_block(command, :highshelf, rate)
   }
+}
+
+fn filter_block(command: Command, shape: Shape, rate: Rate) -> Statement {
+  :block(command.filter(shape, rate), command.naming.pitch_name())
 }
 
 fn read_branch_name(phrase: Phrase, pitches: Pitches) -> Text {
@@ -121,10 +129,11 @@ pub spec fn is_as_typed(statement: Statement, command: Command) -> Bool {
       and number == target.hertz
       and command.amounts.get(:height)?.number == target.decibels
     :tolerance(tolerance) => command.word == :tolerance and number == tolerance
-    :pitch(name, hertz) => command.word == :let and command.name == name and number == hertz
-    :block(:delay(_, length)) =>
+    :pitch(name, hertz) =>
+      command.word == :let and command.naming == :given(name) and number == hertz
+    :block(:delay(_, length), _) =>
       command.word == :delay and command.length() returns typed and length == typed
-    :block(:filter(tuned)) =>
+    :block(:filter(tuned), _) =>
       command.word.name == tuned.tuning.shape.name and number == tuned.tuning.hertz
     else => command.word is :split | :join | :gain | :invert | :mute
   }

@@ -10,7 +10,7 @@ fn said(text: Str) -> Statement {
 }
 
 fn tuning(text: Str) -> Tuning? {
-  if said(text) is :block(:filter(tuned)) { tuned.tuning } else { none }
+  if said(text) is :block(:filter(tuned), _) { tuned.tuning } else { none }
 }
 
 fn complaint(text: Str) -> Text {
@@ -38,10 +38,10 @@ test "amounts reach their places" {
   expect said("tolerance 2.5 dB") == :tolerance(2.5)
   expect said(each("let edge 1.5 kHz", "LET Edge 1500", "let\tedge\t1.5k"))
     == :pitch("edge", 1500.0)
-  expect said("gain -6 dB") == :block(:gain(-6.0))
-  expect said("gain -1x") == :block(:scale(-1.0))
-  expect said("delay 0.1 ms") == :block(:delay(2, nanoseconds(100_000)))
-  expect said("delay 3 samples") == :block(:delay(3, :samples(3)))
+  expect said("gain -6 dB") == :block(:gain(-6.0), none)
+  expect said("gain -1x") == :block(:scale(-1.0), none)
+  expect said("delay 0.1 ms") == :block(:delay(2, nanoseconds(100_000)), none)
+  expect said("delay 3 samples") == :block(:delay(3, :samples(3)), none)
   expect tuning("peak q 2 9 dB 3 kHz")
     == Tuning { shape: :peak, hertz: 3000.0, slope: :quality(2.0), decibels: 9.0 }
   expect tuning("lowpass 500 lr6")?.slope == :linkwitz_riley(3)

@@ -25,6 +25,12 @@ pub data Tuning {
 
 pub type Mistuned = too_low | beyond_half_rate
 
+// Fails unless a filter may be tuned to this pitch.
+pub fn check_pitch(hertz: F64, rate: Rate) {
+  if not (hertz >= lowest_hertz) { fail Mistuned.too_low }
+  if hertz > half_rate(rate) { fail Mistuned.beyond_half_rate }
+}
+
 // The coefficients of s², s and 1.
 pub data Quadratic { squared: F64, linear: F64, constant: F64 }
 
@@ -42,8 +48,7 @@ pub fn Filter.new(tuning: Tuning, rate: Rate) -> Filter {
   claim succeeds == (1.0 <= tuning.hertz <= F64(rate) / 2.0)
   claim if succeeds { identical(result.tuning, tuning) and result.rate == rate }
 
-  if not (tuning.hertz >= lowest_hertz) { fail Mistuned.too_low }
-  if tuning.hertz > half_rate(rate) { fail Mistuned.beyond_half_rate }
+  check_pitch(tuning.hertz, rate)
   Filter { tuning, rate, sections: sections_of(tuning) }
 }
 

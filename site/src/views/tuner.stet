@@ -13,7 +13,7 @@ pub view Tuner(sketch: Sketch) {
       for slot, amount in command.amounts if command.word != :rate {
         <Knob
           word={command.word}
-          name={if slot == :size { command.name } else { none }}
+          name={if slot == :size { command.naming.pitch_name() } else { none }}
           amount={amount}
           sketch={sketch}
           on.turn={pad.turn(slot, value)}
