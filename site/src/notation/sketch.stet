@@ -8,7 +8,7 @@ import ./knobs { about_output_at }
 import ./nesting { Misplaced, Nesting }
 import ./phrases { Phrase, Problem, Span, phrases, span_at }
 import ./pitches { Pitches, pitches_in }
-import ./statements { read_statement, typed_rate }
+import ./statements { Context, read_statement, typed_rate }
 
 const usual_rate = 16_000
 
@@ -31,29 +31,29 @@ pub type Sketch {
   // Each span stands for exactly one part, so the cursor's point is never missing or ambiguous.
   claim every id: Id { parts_with(@stages, id) == Int(0 <= id < @spans.size) }
 
+// What its phrases were read against.
+pub spec fn Sketch.context(self) -> Context { Context { rate: @rate, pitches: @pitches } }
+
 pub type Reading = accepted(Sketch) | refused(List<Problem>)
 
 pub fn read_sketch(text: Str) -> Reading {
+  // No phrase has a mistake, and the rate and the budget are the ones that are typed.
   claim if result is :accepted(sketch) {
-    every phrase in phrases(text) { agrees(phrase, sketch.rate, sketch.pitches, sketch.budget) }
+    every phrase in phrases(text) { agrees(phrase, sketch.context(), sketch.budget) }
   }
 
   // No route is held to a budget that nobody typed.
   claim if result is :accepted(sketch) and sketch.budget is not none {
-    any phrase in phrases(text) {
-      read_statement(phrase, sketch.rate, sketch.pitches) returns :budget(_)
-    }
+    any phrase in phrases(text) { read_statement(phrase, sketch.context()) returns :budget(_) }
   }
 
   // Every target and tolerance that's typed is in the prescription, and nothing else is.
   claim if result is :accepted(sketch) {
-    every phrase in phrases(text) {
-      is_prescribed(phrase, sketch.rate, sketch.pitches, sketch.prescription)
-    }
+    every phrase in phrases(text) { is_prescribed(phrase, sketch.context(), sketch.prescription) }
   }
 
   claim if result is :accepted(sketch) {
-    is_all_typed(sketch.prescription, phrases(text), sketch.rate, sketch.pitches)
+    is_all_typed(sketch.prescription, phrases(text), sketch.context())
   }
 
   claim if result is :accepted(sketch) { identical(sketch.pitches, pitches_in(phrases(text))) }
@@ -63,28 +63,24 @@ pub fn read_sketch(text: Str) -> Reading {
     return :refused([extra.problem("A sketch has at most {most_phrases} parts.")])
   }
 
-  var reader = Reader { rate: rate_in(all), pitches: pitches_in(all) }
+  var reader = Reader { context: Context { rate: rate_in(all), pitches: pitches_in(all) } }
   for i, phrase in all {
     // The prover finds this first one by itself, but it shows why `finish` may be called.
     invariant reader.has_kept_every_part()
     invariant if reader.problems.is_empty() {
-      every earlier in all[..i] { agrees(earlier, reader.rate, reader.pitches, reader.budget) }
+      every earlier in all[..i] { agrees(earlier, reader.context, reader.budget) }
     }
 
     invariant if reader.problems.is_empty() and gives_rate(all[..i]) { reader.has_rate }
     invariant if reader.budget is not none {
-      any earlier in all[..i] {
-        read_statement(earlier, reader.rate, reader.pitches) returns :budget(_)
-      }
+      any earlier in all[..i] { read_statement(earlier, reader.context) returns :budget(_) }
     }
 
     invariant if reader.problems.is_empty() {
-      every earlier in all[..i] {
-        is_prescribed(earlier, reader.rate, reader.pitches, reader.prescription)
-      }
+      every earlier in all[..i] { is_prescribed(earlier, reader.context, reader.prescription) }
     }
 
-    invariant is_all_typed(reader.prescription, all[..i], reader.rate, reader.pitches)
+    invariant is_all_typed(reader.prescription, all[..i], reader.context)
 
     reader.add(phrase) catch failure {
       found = match failure {
@@ -101,42 +97,32 @@ pub fn read_sketch(text: Str) -> Reading {
   reader.finish()
 }
 
-// Whether a phrase reads with no mistake at this rate, and gives no other rate or budget.
-pub spec fn agrees(phrase: Phrase, rate: Rate, pitches: Pitches, budget: Length?) -> Bool {
-  read_statement(phrase, rate, pitches) returns statement and match statement {
-    :rate(typed) => rate == typed
+// Whether a phrase reads with no mistake, and gives no other rate or budget.
+pub spec fn agrees(phrase: Phrase, context: Context, budget: Length?) -> Bool {
+  read_statement(phrase, context) returns statement and match statement {
+    :rate(typed) => context.rate == typed
     :budget(typed) => budget == typed
     else => true
   }
 }
 
 // Whether the prescription has the target or the tolerance that this phrase gives, if any.
-pub spec fn is_prescribed(
-  phrase: Phrase,
-  rate: Rate,
-  pitches: Pitches,
-  prescription: Prescription,
-) -> Bool {
-  read_statement(phrase, rate, pitches) returns statement and match statement {
+pub spec fn is_prescribed(phrase: Phrase, context: Context, prescription: Prescription) -> Bool {
+  read_statement(phrase, context) returns statement and match statement {
     :target(typed) => prescription.targets.has(typed)
     :tolerance(typed) => prescription.typed_tolerance == typed
     else => true
   }
 }
 
-pub spec fn is_all_typed(
-  prescription: Prescription,
-  all: [Phrase],
-  rate: Rate,
-  pitches: Pitches,
-) -> Bool {
+pub spec fn is_all_typed(prescription: Prescription, all: [Phrase], context: Context) -> Bool {
   (every target in prescription.targets {
     any phrase in all {
-      read_statement(phrase, rate, pitches) returns :target(typed) and typed == target
+      read_statement(phrase, context) returns :target(typed) and typed == target
     }
   })
     and (prescription.typed_tolerance is none
-      or any phrase in all { read_statement(phrase, rate, pitches) returns :tolerance(_) })
+      or any phrase in all { read_statement(phrase, context) returns :tolerance(_) })
 }
 
 // The rate governs the whole sketch, even the lines above it.
@@ -159,8 +145,7 @@ spec fn gives_rate(all: [Phrase]) -> Bool {
 }
 
 type Reader {
-  rate: Rate,
-  pitches: Pitches,
+  context: Context,
   has_rate: Bool = false,
   budget: Length? = none,
   prescription: Prescription = Prescription(),
@@ -168,8 +153,8 @@ type Reader {
   spans: List<Span> = [],
   problems: List<Problem> = [],
 }
-  claim @nesting.runs_at(@rate)
-  claim every target in @prescription.targets { target.hertz <= F64(@rate) / 2.0 }
+  claim @nesting.runs_at(@context.rate)
+  claim every target in @prescription.targets { target.hertz <= F64(@context.rate) / 2.0 }
 
 // A part can be left out only if there's a problem to report.
 spec fn Reader.has_kept_every_part(self) -> Bool {
@@ -180,16 +165,14 @@ fn Reader.add(edit self, phrase: Phrase) {
   claim if succeeds and (old self).has_kept_every_part() { @has_kept_every_part() }
 
   // A target or a tolerance touches nothing that a signal or a delay is worked out from.
-  claim if read_statement(phrase, @rate, @pitches) returns (:target(_) | :tolerance(_)) {
+  claim if read_statement(phrase, @context) returns (:target(_) | :tolerance(_)) {
     identical(self, Reader { ..old self, prescription: @prescription })
   }
 
   // A `let` adds no block, and changes nothing else as it's read.
-  claim if read_statement(phrase, @rate, @pitches) returns :pitch(_, _) {
-    identical(self, old self)
-  }
+  claim if read_statement(phrase, @context) returns :pitch(_, _) { identical(self, old self) }
 
-  statement = read_statement(phrase, @rate, @pitches) catch problem {
+  statement = read_statement(phrase, @context) catch problem {
     // A branch whose name is refused is still begun, so that its blocks and its join aren't blamed.
     if phrase.is_branch_name and not phrase.text.is_empty() {
       @nesting.branch(@new_id(phrase), phrase.text) catch _ { fail problem }
@@ -227,9 +210,8 @@ fn Reader.finish(edit self) -> Reading {
   proved require @has_kept_every_part()
   claim if result is :accepted(sketch) {
     (old @problems).is_empty()
-      and sketch.rate == old @rate
+      and identical(sketch.context(), old @context)
       and identical(sketch.budget, old @budget)
-      and identical(sketch.pitches, old @pitches)
       and identical(sketch.prescription, old @prescription)
   }
 
@@ -246,10 +228,10 @@ fn Reader.finish(edit self) -> Reading {
   }
 
   :accepted(Sketch {
-    rate: @rate,
+    rate: @context.rate,
     budget: @budget,
     prescription: @prescription,
-    pitches: @pitches,
+    pitches: @context.pitches,
     stages: @nesting.stages,
     spans: @spans,
   })

@@ -1,4 +1,4 @@
-// What one phrase says, given the sketch's rate and its named pitches.
+// What one phrase says.
 import ../signal/chain { Effect, suits }
 import ../signal/filter { Shape }
 import ../signal/prescription { Target, Tolerance }
@@ -9,6 +9,9 @@ import ./phrases { Phrase }
 import ./pitch_names { pitch_name_used }
 import ./pitches { Pitches, new_pitch_name, with_pitch }
 import ./words { Word }
+
+// All that a phrase's meaning takes from the rest of its sketch.
+pub data Context { rate: Rate, pitches: Pitches }
 
 pub type Statement =
   | rate(Rate)
@@ -21,27 +24,28 @@ pub type Statement =
   | join
   | block(effect: Effect, pitch_name: Text?)
 
-pub fn read_statement(phrase: Phrase, rate: Rate, pitches: Pitches) -> Statement {
+pub fn read_statement(phrase: Phrase, context: Context) -> Statement {
   // However a filter is written, it isn't let through if it's tuned beyond half this rate.
   claim if succeeds and result is :block(:filter(tuned), _) {
-    tuned.tuning.hertz <= F64(rate) / 2.0
+    tuned.tuning.hertz <= F64(context.rate) / 2.0
   }
 
-  claim if succeeds and result is :block(effect, _) { suits(effect, rate) }
-  claim if succeeds and result is :target(target) { target.hertz <= F64(rate) / 2.0 }
+  claim if succeeds and result is :block(effect, _) { suits(effect, context.rate) }
+  claim if succeeds and result is :target(target) { target.hertz <= F64(context.rate) / 2.0 }
   claim if succeeds and not phrase.is_branch_name {
-    with_pitch(read_command(phrase), pitches) returns typed and is_as_typed(result, typed)
+    with_pitch(read_command(phrase), context.pitches) returns typed and is_as_typed(result, typed)
   }
 
   // A name is never given two pitches, since each `let` has to be the one that the filters follow.
   claim if succeeds and result is :pitch(name, hertz) {
-    pitches.get(name) is some(:pitch(pitch)) and pitch.number == hertz
+    context.pitches.get(name) is some(:pitch(pitch)) and pitch.number == hertz
   }
 
   claim if succeeds {
     typed_rate(phrase) == if result is :rate(given) { some(given) } else { none }
   }
 
+  Context { rate, pitches } = context
   if phrase.is_branch_name { return :branch(read_branch_name(phrase, pitches)) }
 
   command = with_pitch(read_command(phrase), pitches)

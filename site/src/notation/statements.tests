@@ -6,7 +6,7 @@ import ./words { Word }
 
 fn said(text: Str) -> Statement {
   all = phrases(text)
-  read_statement(all[0], 16_000, pitches_in(all))
+  read_statement(all[0], Context { rate: 16_000, pitches: pitches_in(all) })
 }
 
 fn tuning(text: Str) -> Tuning? {
@@ -87,7 +87,7 @@ test "a filter may be tuned up to half the rate, and no further" {
 
 test "the two pitches in a refusal read back as the typed one and the limit" (rate: Rate) {
   hertz = F64(rate) / 2.0 + 10.0.powi(each(-10..=4))
-  _ = read_statement(phrases("notch {hertz}")[0], rate, Map()) catch problem {
+  _ = read_statement(phrases("notch {hertz}")[0], Context { rate, pitches: Map() }) catch problem {
     words = problem.message.replace(",", "").split(' ').list().map(word => Text(word))
     for (at, wanted) in [(1, hertz), (5, F64(rate) / 2.0)] {
       expect "{words[at]}e{if words[at + 1] == "kHz" { 3 } else { 0 }}".to_float() == wanted
