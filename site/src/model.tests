@@ -5,10 +5,10 @@ import math { tau }
 import random { Rng }
 import unicode
 import ./drawing/probe { traces_at }
-import ./notation/knobs { command_at, slid }
 import ./notation/phrases { phrases }
 import ./notation/reading { problems, sketch_of }
 import ./notation/sketch { read_sketch }
+import ./notation/sliders { command_at, slid }
 import ./signal/chain { Effect, Stage }
 import ./signal/filter { Shape }
 import ./signal/ripple { delay_range }

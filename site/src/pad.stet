@@ -3,9 +3,9 @@ import storage
 import extra/code_view
 import ./edits { Arrival, Direction, Edits, end_of_change }
 import ./examples { Example }
-import ./notation/knobs { slid }
 import ./notation/phrases { Problem }
 import ./notation/sketch { Point, Sketch, read_sketch }
+import ./notation/sliders { slid }
 import ./notation/words { Slot }
 
 const first_sketch: Text = Example.open_fit.source
@@ -31,7 +31,7 @@ pub live is_as_slid = @last_slide == (@text, @cursor)
 var touched: Point? = none
 
 // Whether the plot stays at the output, wherever the cursor is.
-pub var is_held = false
+pub var stays_at_output = false
 
 // Most edits pass through text that can't be read, so the drawings hold still until it can.
 var last_sketch: Sketch? = none
@@ -50,7 +50,7 @@ pub live cursor_point = if @reading is :accepted(found) {
 
 // The point that's plotted. An edit can take away the one that's under the pointer.
 pub live point = match @sketch {
-  some(drawn) if @is_held => drawn.output()
+  some(drawn) if @stays_at_output => drawn.output()
   some(drawn) if @touched is some(under) and drawn.has(under) => under
   else => @cursor_point
 }
@@ -111,12 +111,12 @@ pub fn step(direction: Direction) {
 pub fn move_cursor(offset: Size) { @cursor = offset }
 
 // The amount is found afresh, since a slider can move twice before the page is drawn again.
-pub fn turn(slot: Slot, number: F64) {
+pub fn slide(slot: Slot, number: F64) {
   (@text, @cursor) = slid(@text, @cursor, slot, number) else return
   @last_slide = (@text, @cursor)
 }
 
-pub fn hold(is_held: Bool) { @is_held = is_held }
+pub fn keep_at_output(is_kept: Bool) { @stays_at_output = is_kept }
 
 pub fn touch(point: Point?) { @touched = point }
 

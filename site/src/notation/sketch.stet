@@ -4,10 +4,10 @@ import ../signal/points { parts_with, sounds_like, upstream }
 import ../signal/prescription { Clash, Prescription }
 import ../signal/routes { count_routes, longest_route_name, most_bytes_of_route_names, most_routes }
 import ../signal/timing { Length, Rate, highest_rate }
-import ./knobs { about_output_at }
 import ./nesting { Misplaced, Nesting }
 import ./phrases { Phrase, Problem, Span, phrases, span_at }
 import ./pitches { Pitches, pitches_in }
+import ./sliders { about_output_at }
 import ./statements { Context, read_statement, typed_rate }
 
 const usual_rate = 16_000

@@ -1,5 +1,5 @@
-// The numbers that a knob can stop at, in rising order. None of them makes a mistake, which would
-// take the knob away in the middle of a drag.
+// The numbers that a slider can stop at, in rising order. None of them makes a mistake, which would
+// take the slider away in the middle of a drag.
 import ../figures
 import ../signal/filter { lowest_hertz }
 import ../signal/prescription { lowest_target }
@@ -13,7 +13,7 @@ pub type Stops = listed(List<F64>) | even(per_unit: F64, low: F64, high: F64)
 
 // The usual range, stretched to end at the amount's own number or a `held` one if that's beyond it.
 pub fn stops_for(word: Word, amount: Amount, sketch: Sketch, held: [F64] = []) -> Stops {
-  // A knob writes no more decimals than these.
+  // A slider writes no more decimals than these.
   reach = held + [amount.number.round_to(if amount.measure == :hertz { 3 } else { 6 })]
   match amount.measure {
     :hertz => pitch_stops(word, amount, sketch, reach)
@@ -71,7 +71,7 @@ pub fn Stops.last_index(self) -> Int {
     :listed(numbers) => numbers.size - 1
     :even(per_unit, low, high) => (
       in_steps(high, per_unit).ceil() - in_steps(low, per_unit).floor()
-    ).to_int() else panic("a knob's range is finite")
+    ).to_int() else panic("a slider's range is finite")
   }
 }
 

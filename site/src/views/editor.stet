@@ -1,8 +1,8 @@
 // The field that a sketch is typed in, and the lists of its mistakes and warnings.
 import browser
 import extra/code_view
-import ../notation/knobs { about_output_at }
 import ../notation/phrases { Span, line_start }
+import ../notation/sliders { about_output_at }
 import ../pad
 import ./tuner { Tuner }
 import ./warnings { Warnings }
@@ -10,7 +10,7 @@ import ./warnings { Warnings }
 // Mistakes are marked if there are any, and otherwise the part that's being looked at.
 fn marked() -> List<Span> {
   if not pad.problems.is_empty() { return pad.problems.map(problem => problem.span) }
-  point = if pad.is_held { pad.cursor_point } else { pad.point }
+  point = if pad.stays_at_output { pad.cursor_point } else { pad.point }
   if point == pad.cursor_point and about_output_at(pad.text, pad.cursor) is some(span) {
     return [span]
   }

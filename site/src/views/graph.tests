@@ -38,7 +38,7 @@ test "the curve is of the point that the cursor is at" {
   expect read_curve(tab, selector: ".backdrop").all(((_, level)) => level.is_near(13.02, 0.01))
 }
 
-test "the plot can be held at the output while an earlier block is tuned" {
+test "the plot can be kept at the output while an earlier block is tuned" {
   tab = open_with("gain 7 dB\ngain 1 dB")
   tab.click("Keep the plot at the output")
   tab.click(css(".block", showing: "+7"))

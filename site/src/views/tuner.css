@@ -12,9 +12,9 @@
 b { font-family: var(--mono); }
 
 .hint { color: var(--muted-foreground); }
-.knob ~ .hint { display: none; }
+.slider ~ .hint { display: none; }
 
-.knob {
+.slider {
   display: grid;
   grid-template-columns: 5rem minmax(0, 1fr) 5.5rem;
   align-items: center;
@@ -22,8 +22,8 @@ b { font-family: var(--mono); }
   font-variant-numeric: tabular-nums;
 }
 
-.knob b { overflow-wrap: anywhere; }
+.slider b { overflow-wrap: anywhere; }
 
 label { margin-top: auto; font-size: inherit; }
 
-.knob input { width: 100%; min-height: 0; height: 1.6rem; }
+.slider input { width: 100%; min-height: 0; height: 1.6rem; }

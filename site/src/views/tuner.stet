@@ -1,7 +1,7 @@
 // Says what the phrase at the cursor does, and gives each of its amounts a slider.
 import ../notation/amounts { Amount }
-import ../notation/knobs { command_at, written }
 import ../notation/sketch { Sketch }
+import ../notation/sliders { command_at, written }
 import ../notation/stops { stops_for }
 import ../notation/words { Word }
 import ../pad
@@ -11,12 +11,12 @@ pub view Tuner(sketch: Sketch) {
     if command_at(pad.text, pad.cursor) is some(command) {
       <p><b>"{command.word.name} "</b>{command.word.meaning}</p>
       for slot, amount in command.amounts if command.word != :rate {
-        <Knob
+        <Slider
           word={command.word}
           name={if slot == :size { command.naming.pitch_name() } else { none }}
           amount={amount}
           sketch={sketch}
-          on.turn={pad.turn(slot, value)}
+          on.slide={pad.slide(slot, value)}
         />
       }
     }
@@ -24,14 +24,19 @@ pub view Tuner(sketch: Sketch) {
       "Put the cursor on any line to plot the signal there, and to slide its numbers."
     </p>
     <label>
-      <input type="checkbox" role="switch" checked={pad.is_held} on.change={pad.hold(checked)}/>
+      <input
+        type="checkbox"
+        role="switch"
+        checked={pad.stays_at_output}
+        on.change={pad.keep_at_output(checked)}
+      />
       "Keep the plot at the output"
     </label>
   </div>
 }
 
 // `name` is that of the pitch that it slides, if it has one.
-view Knob(word: Word, name: Text?, amount: Amount, sketch: Sketch, on.turn: F64) {
+view Slider(word: Word, name: Text?, amount: Amount, sketch: Sketch, on.slide: F64) {
   // The ends of its range when it was last slid, so that sliding never shrinks it.
   var held = List<F64>()
   var has_focus = false
@@ -56,10 +61,10 @@ view Knob(word: Word, name: Text?, amount: Amount, sketch: Sketch, on.turn: F64)
 
   fn slide_to(index: Int) {
     @held = @stops.ends()
-    on.turn(@stops.at(index))
+    on.slide(@stops.at(index))
   }
 
-  <div class="knob">
+  <div class="slider">
     if name is some(pitch) { <b>{pitch}</b> } else { <span class="muted">{@label}</span> }
     <input
       type="range"

@@ -104,7 +104,7 @@ test "sliding a let moves the whole crossover, and one Undo brings it back" {
 test "a filter's frequency slider slides its let, and its other sliders its own line" {
   tab = open_with("peak canal 12 dB q 2\nnotch 4 kHz\nlet canal 4 kHz")
   go_to_end_of_first_line(tab)
-  expect tab.texts(css(".knob")) == ["canal 4 kHz", "gain in dB 12 dB", "q q 2"]
+  expect tab.texts(css(".slider")) == ["canal 4 kHz", "gain in dB 12 dB", "q q 2"]
   tab.type("canal frequency", "160")
   expect tab.value("Sketch") == "peak canal 12 dB q 2\nnotch 4 kHz\nlet canal 2 kHz"
   expect heading(tab) == "Response after the peak" and levels_at(tab, 2000).last() == "+12 dB"

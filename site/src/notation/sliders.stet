@@ -1,4 +1,4 @@
-// A knob turns one amount in the text, by writing another in its place.
+// A slider changes one amount in the text, by writing another in its place.
 import ../figures
 import ./amounts { Amount, Measure }
 import ./commands { Command, read_command }
@@ -7,7 +7,7 @@ import ./pitches { gives, pitches_in, with_pitch }
 import ./words { Slot }
 
 pub fn command_at(text: Str, cursor: Size) -> Command? {
-  // A named pitch's knob turns the amount in a `let` for that name, and no other.
+  // A named pitch's slider slides the amount in a `let` for that name, and no other.
   claim if result is some(command) and command.naming is :used(name) {
     command.amounts.get(:size) is some(pitch)
       and any phrase in phrases(text) { gives(phrase, name, pitch) }
@@ -39,9 +39,9 @@ pub fn written(measure: Measure, number: F64) -> Text {
   }
 }
 
-// Turns a knob of the command at the cursor, and returns the new text and cursor.
+// Slides one amount of the command at the cursor, and returns the new text and cursor.
 pub fn slid(text: Str, cursor: Size, slot: Slot, number: F64) -> (Text, Size)? {
-  // Nothing is rewritten but that knob's amount.
+  // Nothing is rewritten but that slider's amount.
   claim if command_at(text, cursor)?.amounts.get(slot) is some(amount) {
     result is some((changed, _)) and any gap in ["", " "] {
       changed
@@ -51,16 +51,16 @@ pub fn slid(text: Str, cursor: Size, slot: Slot, number: F64) -> (Text, Size)? {
 
   command = try command_at(text, cursor)
   amount = try command.amounts.get(slot)
-  (changed, end) = turned(text, amount, number)
+  (changed, end) = rewritten(text, amount, number)
 
-  // A named pitch is written in its `let`, but the cursor stays with the filter and its knobs.
+  // A named pitch is written in its `let`, but the cursor stays with the filter and its sliders.
   if amount.span.start > command.span.end { return (changed, cursor) }
   if amount.span.end < command.span.start { return (changed, cursor + end - amount.span.end) }
   (changed, end)
 }
 
 // Returns the new text, and the offset at which the new amount ends.
-fn turned(text: Str, amount: Amount, number: F64) -> (Text, Size) {
+fn rewritten(text: Str, amount: Amount, number: F64) -> (Text, Size) {
   head: Text = "{text[..amount.span.start]}{written(amount.measure, number)}"
   tail = text[amount.span.end..]
 

@@ -4,7 +4,7 @@ import ./reading { sketch_of }
 import ./sketch { read_sketch }
 import ./stops { stops_for }
 
-test "every stop of every knob gives a sketch that's accepted, with the knob at that stop" {
+test "every stop of every slider gives a sketch that's accepted, with the slider at that stop" {
   rate: Rate = each(8000, 11_025, 192_000)
   phrase = each(
     "peak 500q2 3dB",
@@ -64,7 +64,7 @@ fn longest_step(measure: Measure, number: F64) -> F64 {
   }
 }
 
-test "a knob reaches any number that can be typed, in its usual steps and with no mistake" (
+test "a slider reaches any number that can be typed, in its usual steps and with no mistake" (
   seed: u32,
 ) {
   var rng = random.new(seed)
