@@ -28,13 +28,18 @@ pub fn three_digits(number: F64) -> F64 {
   (number / step).round() * step
 }
 
+// The decimals of a hertz that a pitch is written to.
+pub const hertz_places: Places = 3
+
 pub fn hertz(frequency: F64) -> Text {
-  if frequency < 1000.0 { "{plain(frequency, 3)} Hz" } else { "{plain(frequency / 1000.0, 6)} kHz" }
+  if frequency < 1000.0 { return "{plain(frequency, hertz_places)} Hz" }
+  "{plain(frequency / 1000.0, hertz_places + 3)} kHz"
 }
 
 // The same, unless that would leave out a digit.
 pub fn exact_hertz(frequency: F64) -> Text {
-  if plain(frequency, 3).to_float() == frequency { hertz(frequency) } else { "{frequency} Hz" }
+  is_exact = plain(frequency, hertz_places).to_float() == frequency
+  if is_exact { hertz(frequency) } else { "{frequency} Hz" }
 }
 
 pub fn decibels(level: F64) -> Text { "{signed(level, 1)} dB" }

@@ -25,8 +25,16 @@ pub fn about_output_at(text: Str, cursor: Size) -> Span? {
   if command.word is :target | :tolerance | :let { command.span } else { none }
 }
 
+// The most decimals that a slider writes.
+fn places_for(measure: Measure) -> figures.Places {
+  if measure == :hertz { figures.hertz_places } else { 6 }
+}
+
+// The amount's number, as it would be read back if a slider wrote it.
+pub fn as_written(amount: Amount) -> F64 { amount.number.round_to(places_for(amount.measure)) }
+
 pub fn written(measure: Measure, number: F64) -> Text {
-  digits = figures.plain(number, 6)
+  digits = figures.plain(number, places_for(measure))
   match measure {
     :hertz => figures.hertz(number)
     :decibels => "{digits} dB"

@@ -2,7 +2,7 @@ import random
 import ../signal/timing { Rate }
 import ./reading { sketch_of }
 import ./sketch { read_sketch }
-import ./stops { stops_for }
+import ./stops { Range, stops_for }
 
 test "every stop of every slider gives a sketch that's accepted, with the slider at that stop" {
   rate: Rate = each(8000, 11_025, 192_000)
@@ -92,18 +92,18 @@ test "a slider reaches any number that can be typed, in its usual steps and with
 }
 
 test "a number within the usual range leaves that range as it is" {
-  (text, ends, last_index) = each(
-    ("lowpass 1234", [19.7, 8000.0], 208),
-    ("notch 19.7", [19.7, 8000.0], 208),
-    ("gain 3.3 dB", [-40.0, 60.0], 200),
-    ("gain -2x", [-2.0, 2.0], 200),
-    ("delay 4 ms", [0.0, 15.0], 120),
-    ("delay 4 samples", [0.0, 240.0], 240),
-    ("notch q 3 1k", [0.177, 32.0], 60),
+  (text, range, last_index) = each(
+    ("lowpass 1234", Range(19.7, 8000.0), 208),
+    ("notch 19.7", Range(19.7, 8000.0), 208),
+    ("gain 3.3 dB", Range(-40.0, 60.0), 200),
+    ("gain -2x", Range(-2.0, 2.0), 200),
+    ("delay 4 ms", Range(0.0, 15.0), 120),
+    ("delay 4 samples", Range(0.0, 240.0), 240),
+    ("notch q 3 1k", Range(0.177, 32.0), 60),
   )
   command = command_at(text, text.size) else panic("there's no command")
   stops = stops_for(command.word, command.amounts.values()[0], sketch_of(text))
-  expect stops.ends() == ends and stops.last_index() == last_index
+  expect stops.range() == range and stops.last_index() == last_index
 }
 
 expect command_at("split > aid:", 12) is none

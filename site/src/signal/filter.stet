@@ -5,8 +5,10 @@ import ./phasor { Phasor }
 import ./timing { Rate, half_rate }
 
 pub const lowest_hertz = 1.0
+pub const lowest_quality = 0.1
+pub const highest_quality = 100.0
 
-pub type Quality = F64 where 0.1 <= it <= 100.0
+pub type Quality = F64 where lowest_quality <= it <= highest_quality
 pub type Decibels = F64 where -120.0 <= it <= 120.0
 pub type Order = Int where 1 <= it <= 8
 

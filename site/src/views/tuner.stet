@@ -2,7 +2,7 @@
 import ../notation/amounts { Amount }
 import ../notation/sketch { Sketch }
 import ../notation/sliders { command_at, written }
-import ../notation/stops { stops_for }
+import ../notation/stops { Range, stops_for }
 import ../notation/words { Word }
 import ../pad
 
@@ -37,11 +37,11 @@ pub view Tuner(sketch: Sketch) {
 
 // `name` is that of the pitch that it slides, if it has one.
 view Slider(word: Word, name: Text?, amount: Amount, sketch: Sketch, on.slide: F64) {
-  // The ends of its range when it was last slid, so that sliding never shrinks it.
-  var held = List<F64>()
+  // Its range when it was last slid, so that sliding never shrinks it.
+  var held: Range? = none
   var has_focus = false
 
-  live stops = stops_for(word, amount, sketch, held: @held)
+  live stops = stops_for(word, amount, sketch, kept: @held)
   live subject = (word, amount.measure, amount.span.line)
   live label = if word == :tolerance { word.name } else { amount.measure.noun }
   live shown = written(amount.measure, amount.number)
@@ -49,18 +49,18 @@ view Slider(word: Word, name: Text?, amount: Amount, sketch: Sketch, on.slide: F
   task let_go_once_left {
     restart on pad.text, pad.cursor
 
-    if not (pad.is_as_slid or @has_focus) { @held = [] }
+    if not (pad.is_as_slid or @has_focus) { @held = none }
   }
 
   // Undo or another tab can give it another amount while it has the focus.
   task let_go_of_another_amount {
     restart on @subject
 
-    @held = []
+    @held = none
   }
 
   fn slide_to(index: Int) {
-    @held = @stops.ends()
+    @held = @stops.range()
     on.slide(@stops.at(index))
   }
 

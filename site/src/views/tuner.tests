@@ -210,3 +210,16 @@ test "nor an Undo that gives the slider another kind of number" {
   for key in ["ctrl+z", "home"] { tab.press(key) }
   expect tab.value("Sketch") == "delay 0 ms"
 }
+
+test "a slider's range outlasts the focus, but not an Undo that's made from elsewhere" {
+  tab = open_with("delay 40 ms")
+  for key in ["home", "right"] {
+    wait(1s)
+    tab.press_in("time", key)
+  }
+
+  tab.focus("Guide")
+  expect tab.attribute("time", "max") == "320"
+  tab.click("Undo")
+  expect tab.value("Sketch") == "delay 0 ms" and tab.attribute("time", "max") == "120"
+}
