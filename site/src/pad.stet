@@ -23,10 +23,6 @@ var edits = Edits(@text)
 pub live can_undo = @edits.can_undo(@text)
 pub live can_redo = @edits.can_redo(@text)
 
-// The text and the cursor as a slider last left them.
-var last_slide: (Text, Size)? = none
-pub live is_as_slid = @last_slide == (@text, @cursor)
-
 // The point in the diagram that the pointer is over.
 var touched: Point? = none
 
@@ -113,7 +109,6 @@ pub fn move_cursor(offset: Size) { @cursor = offset }
 // The amount is found afresh, since a slider can move twice before the page is drawn again.
 pub fn slide(slot: Slot, number: F64) {
   (@text, @cursor) = slid(@text, @cursor, slot, number) else return
-  @last_slide = (@text, @cursor)
 }
 
 pub fn keep_at_output(is_kept: Bool) { @stays_at_output = is_kept }

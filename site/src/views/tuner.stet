@@ -1,9 +1,10 @@
 // Says what the phrase at the cursor does, and gives each of its amounts a slider.
-import ../notation/amounts { Amount }
+import ../notation/amounts { Amount, Measure }
+import ../notation/commands { Command }
 import ../notation/sketch { Sketch }
 import ../notation/sliders { command_at, written }
 import ../notation/stops { Range, stops_for }
-import ../notation/words { Word }
+import ../notation/words { Slot, Word }
 import ../pad
 
 pub view Tuner(sketch: Sketch) {
@@ -11,13 +12,7 @@ pub view Tuner(sketch: Sketch) {
     if command_at(pad.text, pad.cursor) is some(command) {
       <p><b>"{command.word.name} "</b>{command.word.meaning}</p>
       for slot, amount in command.amounts if command.word != :rate {
-        <Slider
-          word={command.word}
-          name={if slot == :size { command.naming.pitch_name() } else { none }}
-          amount={amount}
-          sketch={sketch}
-          on.slide={pad.slide(slot, value)}
-        />
+        <Slider command={command} slot={slot} amount={amount} sketch={sketch}/>
       }
     }
     <p class="hint">
@@ -35,41 +30,47 @@ pub view Tuner(sketch: Sketch) {
   </div>
 }
 
-// `name` is that of the pitch that it slides, if it has one.
-view Slider(word: Word, name: Text?, amount: Amount, sketch: Sketch, on.slide: F64) {
-  // Its range when it was last slid, so that sliding never shrinks it.
-  var held: Range? = none
+// What a slider is sliding. Undo or another tab can change that while the slider has the focus.
+type Subject { word: Word, measure: Measure, line: Size }
+
+// A slider's range when it was last slid, so that sliding never shrinks it.
+type Kept { range: Range, subject: Subject }
+
+// The text and the cursor as any slider last left them.
+var last_slide: (Text, Size)? = none
+
+view Slider(command: Command, slot: Slot, amount: Amount, sketch: Sketch) {
+  var kept: Kept? = none
   var has_focus = false
 
-  live stops = stops_for(word, amount, sketch, kept: @held)
-  live subject = (word, amount.measure, amount.span.line)
-  live label = if word == :tolerance { word.name } else { amount.measure.noun }
-  live shown = written(amount.measure, amount.number)
+  live stops = stops_for(command.word, amount, sketch, kept: @kept?.range)
+  live subject = Subject { word: command.word, measure: amount.measure, line: amount.span.line }
 
-  task let_go_once_left {
-    restart on pad.text, pad.cursor
+  // The range shrinks only here. It outlasts a change that any slider made, or one that came while
+  // this one had the focus, so long as its subject is the same.
+  task let_the_range_go {
+    restart on pad.text, pad.cursor, @subject
 
-    if not (pad.is_as_slid or @has_focus) { @held = none }
-  }
-
-  // Undo or another tab can give it another amount while it has the focus.
-  task let_go_of_another_amount {
-    restart on @subject
-
-    @held = none
+    is_in_use = @last_slide == (pad.text, pad.cursor) or @has_focus
+    if not is_in_use or @kept?.subject != @subject { @kept = none }
   }
 
   fn slide_to(index: Int) {
-    @held = @stops.range()
-    on.slide(@stops.at(index))
+    @kept = Kept { range: @stops.range(), subject: @subject }
+    pad.slide(slot, @stops.at(index))
+    @last_slide = (pad.text, pad.cursor)
   }
 
+  pitch_name = if slot == :size { command.naming.pitch_name() } else { none }
+  label = if command.word == :tolerance { command.word.name } else { amount.measure.noun }
+  shown = written(amount.measure, amount.number)
+
   <div class="slider">
-    if name is some(pitch) { <b>{pitch}</b> } else { <span class="muted">{@label}</span> }
+    if pitch_name is some(pitch) { <b>{pitch}</b> } else { <span class="muted">{label}</span> }
     <input
       type="range"
-      aria-label={if name is some(pitch) { "{pitch} {@label}" } else { @label }}
-      aria-valuetext={@shown}
+      aria-label={if pitch_name is some(pitch) { "{pitch} {label}" } else { label }}
+      aria-valuetext={shown}
       min="0"
       max={@stops.last_index()}
       value={@stops.index_near(amount.number)}
@@ -77,6 +78,6 @@ view Slider(word: Word, name: Text?, amount: Amount, sketch: Sketch, on.slide: F
       on.focus={@has_focus = true}
       on.blur={@has_focus = false}
     />
-    <span>{@shown}</span>
+    <span>{shown}</span>
   </div>
 }
