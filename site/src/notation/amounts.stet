@@ -1,5 +1,6 @@
 // Reads the amounts that follow a phrase's first word, such as "1.5 kHz" and "q 2".
-import ./phrases { Phrase, Problem, Span, blank }
+import ./pasted { with_plain_minus }
+import ./phrases { Phrase, Problem, Span }
 
 pub table Measure | noun: Str {
   hertz           | "frequency"
@@ -17,33 +18,39 @@ pub data Amount { measure: Measure, digits: Text, number: F64, span: Span }
 
 pub fn Amount.problem(self, message: Str) -> Problem { Problem { span: @span, message } }
 
-// A token is a run of digits and signs, or of anything else. Its text is in lower case, and has
-// "-" for a minus sign.
+// A token is a run of digits and signs, or of anything else. Its text is plain and in lower case.
 pub data Token { text: Text, span: Span }
 
-const numeric = ascii_set("0123456789.+-")
-const word_ends = ascii_set("0123456789.+- \t")
-const minus_sign = "−"
+type Run = blank | numeric | other
+
+fn run_of(character: Char) -> Run {
+  match character {
+    ' ' | '\t' => :blank
+    '0'..='9' | '.' | '+' | '-' | pasted.minus_sign => :numeric
+    else => :other
+  }
+}
 
 pub fn tokens(phrase: Phrase) -> List<Token> {
-  typed = phrase.text.lower_ascii()
-
-  // This keeps every byte where it was.
-  text = typed.replace(minus_sign, "-".repeat(minus_sign.size))
-  var found = List<Token>(), at = 0
-  while at < text.size {
-    end = if numeric.has(text[at]) {
-      text.bytes.skip(at, numeric)
-    } else {
-      at + (text.bytes[at..].find_in(word_ends) else text.size - at)
+  var found = List<Token>(), run = Run.blank, start = 0, at = 0
+  for character in phrase.text.chars {
+    if run_of(character) != run {
+      if run != :blank { found.push(token_in(phrase, start, at)) }
+      (run, start) = (run_of(character), at)
     }
 
-    span = Span { ..phrase.span, start: phrase.span.start + at, end: phrase.span.start + end }
-    found.push(Token { text: typed[at..end].replace(minus_sign, "-"), span })
-    at = text.bytes.skip(end, blank)
+    at += character.utf8_size()
   }
 
+  if run != :blank { found.push(token_in(phrase, start, at)) }
   found
+}
+
+fn token_in(phrase: Phrase, start: Size, end: Size) -> Token {
+  Token {
+    text: with_plain_minus(phrase.text[start..end].lower_ascii()),
+    span: Span { ..phrase.span, start: phrase.span.start + start, end: phrase.span.start + end },
+  }
 }
 
 table word_before_number(word: Str) -> Measure? {

@@ -1,13 +1,14 @@
 // Cuts a sketch's text into phrases, and remembers where each was written. A phrase ends at a line
 // break, at ">" or "->", or at the colon after a branch's name.
-import ./spaces { with_padded_spaces, with_plain_spaces }
+import ./pasted { indent_size, with_padded_spaces, with_plain_spaces }
 
-// `start` and `end` count bytes from the start of the text, and `line` counts from 1.
+// `start` and `end` count bytes of the text as it's typed, and `line` counts from 1.
 pub data Span { line: Size, start: Size, end: Size }
 
 pub data Problem { span: Span, message: Text }
 
-// The comment on a line is the caption of its last phrase. Both have only plain spaces.
+// The comment on a line is the caption of its last phrase. `text` is padded and `caption` is plain,
+// as pasted.stet explains.
 pub data Phrase { text: Text, span: Span, is_branch_name: Bool, caption: Text = "" }
 
 pub fn Phrase.problem(self, message: Str) -> Problem { Problem { span: @span, message } }
@@ -16,7 +17,7 @@ pub fn phrases(text: Str) -> List<Phrase> {
   var found = List<Phrase>(), start = 0
   for index, line in text.split('\n').list() {
     (code, comment) = line.cut('#')
-    var on_line = phrases_in(code, index + 1, start)
+    var on_line = phrases_in(with_padded_spaces(code), index + 1, start)
     if edit on_line.last() is some(last) {
       last.caption = with_plain_spaces(comment else "").trim()
     }
@@ -29,15 +30,14 @@ pub fn phrases(text: Str) -> List<Phrase> {
 }
 
 fn phrases_in(code: Str, line: Size, line_start: Size) -> List<Phrase> {
-  // This keeps every byte where it was.
-  plain = with_padded_spaces(code).replace("->", " >")
   var found = List<Phrase>(), from = 0
-  for at in 0..=plain.size {
-    if at < plain.size and plain[at] is not ('>' | ':') { continue }
-    piece = plain[from..at].trim_start()
+  for at in 0..=code.size {
+    if at < code.size and code[at] is not ('>' | ':') { continue }
+    cut = if at < code.size and code[..=at].ends_with("->") { at - 1 } else { at }
+    piece = code[from..cut].trim_start()
     text = piece.trim_end()
-    is_branch_name = at < plain.size and plain[at] == ':'
-    start = line_start + at - piece.size
+    is_branch_name = at < code.size and code[at] == ':'
+    start = line_start + cut - piece.size
     end = if is_branch_name { line_start + at + 1 } else { start + text.size }
     if end > start {
       found.push(Phrase { text, span: Span { line, start, end }, is_branch_name })
@@ -60,8 +60,6 @@ pub fn span_at(spans: [Span], text: Str, cursor: Size) -> Int? {
   if cursor == 0 { return none }
   if spans.find_where(span => span.end == cursor) is some(index) { return index }
   margin = line_start(text, cursor)
-  indent_end = margin + with_padded_spaces(text[margin..].cut('\n').0).bytes.skip(0, blank)
+  indent_end = margin + indent_size(text[margin..])
   spans.find_last_where(span => span.start <= max(cursor, indent_end))
 }
-
-pub const blank = ascii_set(" \t")
