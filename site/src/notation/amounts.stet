@@ -1,5 +1,5 @@
 // Reads the amounts that follow a phrase's first word, such as "1.5 kHz" and "q 2".
-import ./pasted { with_plain_minus }
+import ./pasted { is_minus_at, minus_sign, with_plain_minus }
 import ./phrases { Phrase, Problem, Span }
 
 pub table Measure | noun: Str {
@@ -21,36 +21,40 @@ pub fn Amount.problem(self, message: Str) -> Problem { Problem { span: @span, me
 // A token is a run of digits and signs, or of anything else. Its text is plain and in lower case.
 pub data Token { text: Text, span: Span }
 
-type Run = blank | numeric | other
+const blank = ascii_set(" \t")
+const numeric = ascii_set("0123456789.+-")
 
-fn run_of(character: Char) -> Run {
-  match character {
-    ' ' | '\t' => :blank
-    '0'..='9' | '.' | '+' | '-' | pasted.minus_sign => :numeric
-    else => :other
-  }
-}
-
-pub fn tokens(phrase: Phrase) -> List<Token> {
-  var found = List<Token>(), run = Run.blank, start = 0, at = 0
-  for character in phrase.text.chars {
-    if run_of(character) != run {
-      if run != :blank { found.push(token_in(phrase, start, at)) }
-      (run, start) = (run_of(character), at)
-    }
-
-    at += character.utf8_size()
+// `gaps` has the bytes that come between tokens.
+pub fn tokens(phrase: Phrase, gaps: AsciiSet = blank) -> List<Token> {
+  text = phrase.text.lower_ascii()
+  var found = List<Token>(), at = text.bytes.skip(0, gaps)
+  while at < text.size {
+    is_number = is_numeric_at(text, at)
+    end = if is_number { end_of_number(text, at) } else { end_of_word(text, at, gaps) }
+    plain: Text = if is_number { with_plain_minus(text[at..end]) } else { text[at..end] }
+    span = Span { ..phrase.span, start: phrase.span.start + at, end: phrase.span.start + end }
+    found.push(Token { text: plain, span })
+    at = text.bytes.skip(end, gaps)
   }
 
-  if run != :blank { found.push(token_in(phrase, start, at)) }
   found
 }
 
-fn token_in(phrase: Phrase, start: Size, end: Size) -> Token {
-  Token {
-    text: with_plain_minus(phrase.text[start..end].lower_ascii()),
-    span: Span { ..phrase.span, start: phrase.span.start + start, end: phrase.span.start + end },
+fn is_numeric_at(text: Str, at: Size) -> Bool { numeric.has(text[at]) or is_minus_at(text, at) }
+
+fn end_of_number(text: Str, start: Size) -> Size {
+  var end = text.bytes.skip(start, numeric)
+  while end < text.size and is_minus_at(text, end) {
+    end = text.bytes.skip(end + minus_sign.size, numeric)
   }
+
+  end
+}
+
+fn end_of_word(text: Str, start: Size, gaps: AsciiSet) -> Size {
+  var end = start
+  while end < text.size and not gaps.has(text[end]) and not is_numeric_at(text, end) { end += 1 }
+  end
 }
 
 table word_before_number(word: Str) -> Measure? {

@@ -6,7 +6,7 @@
 // - Plain: what's cut out to be compared or shown, and needs no offsets. A caption and a branch's
 //   name have plain spaces, and a Token has "-" for a minus sign.
 
-pub const minus_sign = '−'
+pub const minus_sign = "−"
 
 // Unicode's category Zs.
 fn is_any_space(character: Char) -> Bool {
@@ -19,7 +19,11 @@ pub fn with_plain_spaces(text: Str) -> Text { respaced(text, _ => 1) }
 // Each space becomes as many plain ones as it has bytes.
 pub fn with_padded_spaces(text: Str) -> Text { respaced(text, space => space.utf8_size()) }
 
-pub fn with_plain_minus(text: Str) -> Text { text.replace("{minus_sign}", "-") }
+pub fn with_plain_minus(text: Str) -> Text { text.replace(minus_sign, "-") }
+
+pub fn is_minus_at(text: Str, at: Size) -> Bool {
+  text[at] == minus_sign[0] and text.bytes[at..].starts_with(minus_sign)
+}
 
 // How many bytes of spaces and tabs begin this text, as it's typed.
 pub fn indent_size(text: Str) -> Size {

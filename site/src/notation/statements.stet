@@ -3,12 +3,10 @@ import ../signal/chain { Effect, suits }
 import ../signal/filter { Shape }
 import ../signal/prescription { Target, Tolerance }
 import ../signal/timing { Length, Rate }
-import ./amounts { tokens }
+import ./branch_names { read_branch_name }
 import ./commands { Command, read_command }
 import ./phrases { Phrase }
-import ./pitch_names { pitch_name_used }
 import ./pitches { Pitches, new_pitch_name, with_pitch }
-import ./words { Word }
 
 // All that a phrase's meaning takes from the rest of its sketch.
 pub data Context { rate: Rate, pitches: Pitches }
@@ -77,40 +75,6 @@ pub fn read_statement(phrase: Phrase, context: Context) -> Statement {
 
 fn filter_block(command: Command, shape: Shape, rate: Rate) -> Statement {
   :block(command.filter(shape, rate), command.naming.pitch_name())
-}
-
-fn read_branch_name(phrase: Phrase, pitches: Pitches) -> Text {
-  // Names that differ only in their spacing would look the same on the page.
-  name = phrase.text.words().list().join(" ")
-  if name.is_empty() {
-    fail phrase.problem("Put the branch's name before the colon.")
-  }
-
-  if hides_block(phrase, pitches) {
-    fail phrase.problem(
-      "This name begins like a block. A “>” or a line break may be missing, or else the branch needs another name."
-    )
-  }
-
-  name
-}
-
-// With no ">" after it, a block runs into the next name, and would be quietly lost. A comma or a
-// semicolon counts as a space here, since either may have been meant as that ">".
-fn hides_block(name: Phrase, pitches: Pitches) -> Bool {
-  spaced = name.text.replace(",", " ").replace(";", " ")
-  parts = spaced.words().list()
-  words = tokens(Phrase { ..name, text: parts.join(" ") })
-  word = Word.from_name(words.first()?.text else "") else return false
-
-  // In "invert,,:", the last comma may be all of the next branch's name.
-  ending = name.text[spaced.trim_end().size..]
-  part_count = parts.size + Int(ending.count(",") + ending.count(";") > 1)
-  stands_alone = word is :split | :join | :invert | :mute
-  is_tuned = pitch_name_used(words) is some(used) and pitches.has(used)
-  spaced.bytes.any(byte => byte.is_digit())
-    or (stands_alone and part_count > 1)
-    or (is_tuned and part_count > 2)
 }
 
 // The rate that a phrase gives, which can be read before the sketch's rate is known.
