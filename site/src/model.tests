@@ -5,10 +5,11 @@ import math { tau }
 import random { Rng }
 import unicode
 import ./drawing/probe { traces_at }
+import ./notation/cursor { command_at, output_of, point_at }
 import ./notation/phrases { phrases }
 import ./notation/reading { problems, sketch_of }
 import ./notation/sketch { read_sketch }
-import ./notation/sliders { command_at, slid }
+import ./notation/sliders { slid }
 import ./signal/chain { Effect, Stage }
 import ./signal/filter { Shape }
 import ./signal/ripple { delay_range }
@@ -146,7 +147,7 @@ test "wherever the cursor is, it hears the sum of the routes that reach it" (see
   (draft, _) = drafted(seed)
   sketch = sketch_of(draft.text)
   for stop in draft.stops {
-    traces = traces_at(sketch, sketch.point_at(draft.text, stop.cursor))
+    traces = traces_at(sketch, point_at(sketch, draft.text, stop.cursor))
     feed = traces[0].feed(draft.hertz)
     shown = if stop.branches.is_empty() { traces[traces.size - 1..] } else { traces[..] }
     heard = shown.map(trace => trace.at(feed))
@@ -156,7 +157,7 @@ test "wherever the cursor is, it hears the sum of the routes that reach it" (see
     }
   }
 
-  expect sketch.point_at(draft.text, draft.text.size) == sketch.output()
+  expect point_at(sketch, draft.text, draft.text.size) == output_of(sketch)
 }
 
 test "the routes, their delays and the late ones are the model's" (
@@ -186,7 +187,7 @@ test "branches that are plotted together have different colors" (seed: u32) {
   (draft, _) = drafted(seed)
   sketch = sketch_of(draft.text)
   for stop in draft.stops {
-    traces = traces_at(sketch, sketch.point_at(draft.text, stop.cursor))
+    traces = traces_at(sketch, point_at(sketch, draft.text, stop.cursor))
     tints = traces.filter(trace => trace.role == :branch).map(trace => trace.tint)
     expect Set.of(tints).size == tints.size
   }
@@ -264,7 +265,7 @@ test "the kind of space or minus sign changes nothing that's read, refused or pl
   expect found.rate == plain.rate and found.budget == plain.budget
   for _ in 0..20 {
     (cursor, moved) = offsets[draft.rng.below(offsets.size)]
-    expect found.point_at(pasted, moved) == plain.point_at(text, cursor)
+    expect point_at(found, pasted, moved) == point_at(plain, text, cursor)
   }
 }
 
@@ -294,11 +295,11 @@ test "wherever a prescription is written, it changes no point's signal and no ro
   (plain, prescribed) = (sketch_of(draft.text), sketch_of(text))
   expect prescribed.stages == plain.stages and prescribed.rate == plain.rate
   for i, stop in draft.stops {
-    expect prescribed.point_at(text, cursors[i]) == plain.point_at(draft.text, stop.cursor)
+    expect point_at(prescribed, text, cursors[i]) == point_at(plain, draft.text, stop.cursor)
   }
 
   for phrase in phrases(text).filter(it => it.text.starts_with("t")) {
-    expect prescribed.point_at(text, phrase.span.end) == plain.output()
+    expect point_at(prescribed, text, phrase.span.end) == output_of(plain)
   }
 }
 
@@ -344,7 +345,7 @@ test "sliding a name from its let or any of its filters is like retyping each of
     pitches[index] = 1250
     (before, after) = (sketch_of(draft.text), sketch_of(text))
     expect effects_in(after.stages) == effects_in(sketch_of(draft.with_numbers(pitches)).stages)
-    expect after.point_at(text, cursor) == before.point_at(draft.text, phrase.span.end)
+    expect point_at(after, text, cursor) == point_at(before, draft.text, phrase.span.end)
     expect command_at(text, cursor)?.naming.pitch_name() == name.lower_ascii()
   }
 }

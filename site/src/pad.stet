@@ -3,8 +3,9 @@ import storage
 import extra/code_view
 import ./edits { Arrival, Direction, Edits, end_of_change }
 import ./examples { Example }
+import ./notation/cursor { Point, output_of, point_at }
 import ./notation/phrases { Problem }
-import ./notation/sketch { Point, Sketch, read_sketch }
+import ./notation/sketch { Sketch, read_sketch }
 import ./notation/sliders { slid }
 import ./notation/words { Slot }
 
@@ -39,15 +40,15 @@ pub live problems: List<Problem> = if @reading is :refused(found) { found } else
 pub live sketch: Sketch? = if @reading is :accepted(found) { found } else { @last_sketch }
 
 pub live cursor_point = if @reading is :accepted(found) {
-  found.point_at(@text, @cursor)
+  point_at(found, @text, @cursor)
 } else {
   @last_point
 }
 
 // The point that's plotted. An edit can take away the one that's under the pointer.
 pub live point = match @sketch {
-  some(drawn) if @stays_at_output => drawn.output()
-  some(drawn) if @touched is some(under) and drawn.has(under) => under
+  some(drawn) if @stays_at_output => output_of(drawn)
+  some(drawn) if @touched is some(under) and under.is_in(drawn) => under
   else => @cursor_point
 }
 

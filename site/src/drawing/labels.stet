@@ -1,9 +1,9 @@
 // What blocks and points are called on the page.
 import ../figures
-import ../notation/sketch { Point, Sketch }
+import ../notation/cursor { Point }
+import ../notation/sketch { Sketch }
 import ../signal/chain { Block, Effect, Id, Stage }
 import ../signal/filter { Tuning }
-import ../signal/prescription { Prescription }
 import ../signal/timing { Rate }
 
 pub fn title(effect: Effect) -> Text {
@@ -51,12 +51,8 @@ fn filter_settings(tuning: Tuning, pitch_name: Text?) -> List<Text> {
 }
 
 pub fn point_name(sketch: Sketch, point: Point) -> Text {
-  // With no blocks, the input is the output too, and that's what a prescription or a `let` is
-  // about.
-  is_about_output = sketch.prescription != Prescription() or not sketch.pitches.is_empty()
-  if sketch.stages.is_empty() and is_about_output { return "at the output" }
+  if point.counts_as_output(sketch) { return "at the output" }
   :after(id) = point else return "at the input"
-  if point == sketch.output() { return "at the output" }
   name_in(sketch.stages, id, []) else panic("the point is from another sketch")
 }
 

@@ -1,6 +1,7 @@
 // Places a sketch's blocks and wires. The signal runs from left to right, and the branches of a
 // split are stacked evenly about the wire that feeds them.
-import ../notation/sketch { Point, Sketch }
+import ../notation/cursor { Point, output_of }
+import ../notation/sketch { Sketch }
 import ../signal/chain { Block, Branch, Effect, Id, Stage }
 import ./labels
 
@@ -48,7 +49,7 @@ pub fn lay_out(sketch: Sketch) -> Layout {
   })
 
   last = layout.add_chain(sketch, sketch.stages, 0)
-  output = layout.add_after(last, sketch.output(), :terminal("out"), terminal_width)
+  output = layout.add_after(last, output_of(sketch), :terminal("out"), terminal_width)
   layout.width = layout.nodes[output].right() + margin
   layout
 }

@@ -1,5 +1,6 @@
 // Compares the notches that a plot lists with those that a slow, close scan finds.
 import random { Rng }
+import ../notation/cursor { output_of }
 import ../notation/reading { sketch_of }
 import ../signal/response { Tone, response }
 import ./plot { plot_at }
@@ -53,7 +54,7 @@ fn Dip.is_at(self, hertz: F64, half: F64) -> Bool {
 // A plot's pitches can miss the very top of a crest, so a dip of nearly 6 dB may go either way.
 fn expect_notches_as_scanned(text: Str) {
   sketch = sketch_of(text)
-  (plot, dips) = (plot_at(sketch, sketch.output(), :level), scanned_dips(text))
+  (plot, dips) = (plot_at(sketch, output_of(sketch), :level), scanned_dips(text))
   half = plot.across.highest
   missed = dips.filter(dip => {
     dip.depth >= 6.3

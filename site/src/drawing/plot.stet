@@ -1,6 +1,7 @@
 // Turns the traces at a point into curves on a pair of axes.
 import ../figures
-import ../notation/sketch { Point, Sketch }
+import ../notation/cursor { Point, output_of, path_to }
+import ../notation/sketch { Sketch }
 import ../signal/chain { Stage }
 import ../signal/checks { Check }
 import ../signal/notches { Notch, notches }
@@ -30,14 +31,15 @@ pub data Plot {
 }
 
 pub fn plot_at(sketch: Sketch, point: Point, aspect: Aspect, checks: [Check] = []) -> Plot {
-  stages = sketch.path_to(point)
+  stages = path_to(sketch, point)
   across = pitch_axis(sketch)
   sweep = sweep_for(stages, sketch, aspect)
   traces = traces_at(sketch, point)
   feeds = feeds_of(traces[0], sweep, across)
   values = traces.map(trace => spots_of(trace, aspect, feeds))
   main = values[values.size - 1]
-  output = if aspect == :level and point != sketch.output() { output_levels(sketch) } else { none }
+  has_backdrop = aspect == :level and point != output_of(sketch)
+  output = if has_backdrop { output_levels(sketch) } else { none }
   up = axis_for(aspect, [output else []] + values, checks)
   reach = sweep[sweep.size - 1]
   Plot {

@@ -2,7 +2,7 @@ import ../notation/reading { sketch_of }
 
 fn plot_of(text: Str, aspect: Aspect = :level) -> Plot {
   sketch = sketch_of(text)
-  plot_at(sketch, sketch.output(), aspect)
+  plot_at(sketch, output_of(sketch), aspect)
 }
 
 test "the level's axis holds both the signal and 0 dB" {

@@ -1,7 +1,8 @@
 // The signal at one point, and the signals that explain it.
 import math { tau }
 import ../figures
-import ../notation/sketch { Point, Sketch }
+import ../notation/cursor { Point, path_to }
+import ../notation/sketch { Sketch }
 import ../signal/chain { Stage }
 import ../signal/phasor { Phasor, silent_level }
 import ../signal/points { heard_in_turn, sounds_like }
@@ -38,7 +39,7 @@ pub fn traces_at(sketch: Sketch, point: Point) -> List<Trace> {
     trace.rate == sketch.rate and identical(trace.lead, result[0].lead)
   }
 
-  var lead = sketch.path_to(point)
+  var lead = path_to(sketch, point)
   last = lead.pop() else return [Trace { name: "here", role: :main, rate: sketch.rate }]
   main = Trace { name: "here", role: :main, lead, stages: [last], rate: sketch.rate }
   :split(_, branches, _) =

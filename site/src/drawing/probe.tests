@@ -1,8 +1,9 @@
+import ../notation/cursor { output_of }
 import ../notation/reading { sketch_of }
 
 fn readings(text: Str, aspect: Aspect, hertz: F64) -> List<Text> {
   sketch = sketch_of(text)
-  traces_at(sketch, sketch.output()).map(it => "{it.name} {it.reading(aspect, it.feed(hertz))}")
+  traces_at(sketch, output_of(sketch)).map(it => "{it.name} {it.reading(aspect, it.feed(hertz))}")
 }
 
 test "a join shows each branch, with what came before the split" {
@@ -27,6 +28,6 @@ test "silence begins at −240 dB" {
 
 test "an aid of five bands and its leak have different colors" {
   sketch = sketch_of("split > aid: split > a: b: c: d: e: join > leak: join")
-  traces = traces_at(sketch, sketch.output())
+  traces = traces_at(sketch, output_of(sketch))
   expect traces[0].tint != traces[1].tint
 }

@@ -1,6 +1,6 @@
 // Cuts a sketch's text into phrases, and remembers where each was written. A phrase ends at a line
 // break, at ">" or "->", or at the colon after a branch's name.
-import ./pasted { indent_size, with_padded_spaces, with_plain_spaces }
+import ./pasted { with_padded_spaces, with_plain_spaces }
 
 // `start` and `end` count bytes of the text as it's typed, and `line` counts from 1.
 pub data Span { line: Size, start: Size, end: Size }
@@ -52,14 +52,4 @@ fn phrases_in(code: Str, line: Size, line_start: Size) -> List<Phrase> {
 // The offset at which the line that holds `offset` begins.
 pub fn line_start(text: Str, offset: Size) -> Size {
   if text.first_bytes(offset).find_last('\n') is some(at) { at + 1 } else { 0 }
-}
-
-// The index of the span that the cursor is in, or has last passed. A cursor in a line's indent
-// belongs to the phrase that follows it, but the very start of the text is before them all.
-pub fn span_at(spans: [Span], text: Str, cursor: Size) -> Int? {
-  if cursor == 0 { return none }
-  if spans.find_where(span => span.end == cursor) is some(index) { return index }
-  margin = line_start(text, cursor)
-  indent_end = margin + indent_size(text[margin..])
-  spans.find_last_where(span => span.start <= max(cursor, indent_end))
 }

@@ -1,13 +1,12 @@
 // Reads a whole sketch, or says all that's wrong with it.
 import ../signal/chain { Block, Id, Stage, runs_at }
-import ../signal/points { parts_with, sounds_like, upstream }
+import ../signal/points { parts_with }
 import ../signal/prescription { Clash, Prescription }
 import ../signal/routes { count_routes, longest_route_name, most_bytes_of_route_names, most_routes }
 import ../signal/timing { Length, Rate, highest_rate }
 import ./nesting { Misplaced, Nesting }
-import ./phrases { Phrase, Problem, Span, phrases, span_at }
+import ./phrases { Phrase, Problem, Span, phrases }
 import ./pitches { Pitches, pitches_in }
-import ./sliders { about_output_at }
 import ./statements { Context, read_statement, typed_rate }
 
 const usual_rate = 16_000
@@ -248,28 +247,4 @@ fn why_unlistable(stages: [Stage]) -> Text? {
   }
 
   none
-}
-
-// A place in the path where the signal can be looked at.
-pub type Point = input | after(Id)
-
-pub fn Sketch.point_at(self, text: Str, cursor: Size) -> Point {
-  // A prescription or a named pitch is about the output, wherever it's written.
-  if about_output_at(text, cursor) is not none { return @output() }
-  if span_at(@spans, text, cursor) is some(id) { :after(id) } else { :input }
-}
-
-pub fn Sketch.has(self, point: Point) -> Bool {
-  if point is :after(id) { id < @spans.size } else { true }
-}
-
-pub fn Sketch.output(self) -> Point {
-  if @stages.last() is some(stage) { :after(stage.exit()) } else { :input }
-}
-
-pub fn Sketch.path_to(self, point: Point) -> List<Stage> {
-  claim if point is :after(id) { sounds_like(result, @stages, id) } else { result.is_empty() }
-
-  :after(id) = point else return []
-  upstream(@stages, id) else panic("the point is from another sketch")
 }

@@ -1,29 +1,8 @@
 // A slider changes one amount in the text, by writing another in its place.
 import ../figures
 import ./amounts { Amount, Measure }
-import ./commands { Command, read_command }
-import ./phrases { Span, phrases, span_at }
-import ./pitches { gives, pitches_in, with_pitch }
+import ./cursor { command_at }
 import ./words { Slot }
-
-pub fn command_at(text: Str, cursor: Size) -> Command? {
-  // A named pitch's slider slides the amount in a `let` for that name, and no other.
-  claim if result is some(command) and command.naming is :used(name) {
-    command.amounts.get(:size) is some(pitch)
-      and any phrase in phrases(text) { gives(phrase, name, pitch) }
-  }
-
-  all = phrases(text)
-  phrase = all[try span_at(all.map(it => it.span), text, cursor)]
-  if phrase.is_branch_name { return none }
-  with_pitch(read_command(phrase), pitches_in(all)) catch _ { return none }
-}
-
-// The phrase that the cursor touches, if it's one that has the output plotted.
-pub fn about_output_at(text: Str, cursor: Size) -> Span? {
-  command = try command_at(text, cursor)
-  if command.word is :target | :tolerance | :let { command.span } else { none }
-}
 
 // The most decimals that a slider writes.
 fn places_for(measure: Measure) -> figures.Places {

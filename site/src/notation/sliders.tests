@@ -106,9 +106,6 @@ test "a number within the usual range leaves that range as it is" {
   expect stops.range() == range and stops.last_index() == last_index
 }
 
-expect command_at("split > aid:", 12) is none
-expect command_at("lowpass 1 parsec", 3) is none
-
 test "wherever the cursor is on a filter, it stays there while the filter's let changes length" {
   (above, below) = each(("let a 1k # é\n", ""), ("let a 1000.000000 Hz>", ""), ("", "let a 1k"))
   filter = "  notch a q 2  # é\n\n"

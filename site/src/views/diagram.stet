@@ -4,7 +4,8 @@ import browser
 import extra/zoomable { Zoom, Zoomable }
 import ../drawing/framing { Frame, largest_scale }
 import ../drawing/layout { Layout, Node, Wire, block_height, lay_out }
-import ../notation/sketch { Point, Sketch }
+import ../notation/cursor { Point }
+import ../notation/sketch { Sketch }
 import ../pad
 import ../signal/chain { Effect, Id }
 import ./editor

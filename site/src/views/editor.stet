@@ -1,8 +1,8 @@
 // The field that a sketch is typed in, and the lists of its mistakes and warnings.
 import browser
 import extra/code_view
+import ../notation/cursor { about_output_at }
 import ../notation/phrases { Span, line_start }
-import ../notation/sliders { about_output_at }
 import ../pad
 import ./tuner { Tuner }
 import ./warnings { Warnings }

@@ -1,6 +1,7 @@
 // Plays noise through the sketch, as far as the point that's plotted.
 import icons { Icon }
 import widgets/toasts
+import ../notation/cursor { path_to }
 import ../pad
 import ../signal/audio { noise, process, turned_down }
 import ../speaker { Speaker }
@@ -14,7 +15,7 @@ task play {
   // Making the sound takes a while, so it waits for a slider or the pointer to slow down.
   await sleep(60ms)
   sketch = pad.sketch else return
-  samples = turned_down(process(sketch.path_to(pad.point), noise(sketch.rate)))
+  samples = turned_down(process(path_to(sketch, pad.point), noise(sketch.rate)))
   if await Speaker.repeat(samples, sketch.rate) is not :started {
     toasts.show("This browser can't play sound.", kind: :error)
     @is_listening = false

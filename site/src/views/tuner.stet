@@ -1,8 +1,9 @@
 // Says what the phrase at the cursor does, and gives each of its amounts a slider.
 import ../notation/amounts { Amount, Measure }
 import ../notation/commands { Command }
+import ../notation/cursor { command_at }
 import ../notation/sketch { Sketch }
-import ../notation/sliders { command_at, written }
+import ../notation/sliders { written }
 import ../notation/stops { Range, stops_for }
 import ../notation/words { Slot, Word }
 import ../pad
