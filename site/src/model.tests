@@ -7,7 +7,7 @@ import unicode
 import ./drawing/probe { traces_at }
 import ./notation/cursor { command_at, output_of, point_at }
 import ./notation/phrases { phrases }
-import ./notation/reading { problems, sketch_of }
+import ./notation/reading { needs_gain, problems, sketch_of }
 import ./notation/sketch { read_sketch }
 import ./notation/sliders { slid }
 import ./signal/chain { Effect, Stage }
@@ -127,7 +127,7 @@ fn Draft.choose_block(edit self) -> (Text, Complex, Int) {
       (shape, has_q) = (Shape.all[@rng.below(Shape.all.size)], @rng.chance(0.7))
       q = if has_q { F64(count + 10) / 100.0 } else { 0.5.sqrt() }
       typed_q: Text = if has_q { " q {q}" } else { "" }
-      height: Text = if shape is :peak | :lowshelf | :highshelf { " {amount} dB" } else { "" }
+      height: Text = if needs_gain(shape) { " {amount} dB" } else { "" }
       (
         "{shape.name} {name else "{F64(pitch) / 1000.0} kHz"}{typed_q}{height}",
         cookbook(shape, tuned, q, amount, tone),

@@ -1,7 +1,7 @@
 // Text from a document has spaces that aren't plain ones, and the page itself prints minus signs.
 import test_tabs { css }
 import ./notation/reading { hidden_block, problems }
-import ./steps { open_with, write }
+import ./steps { levels_at, open_with, write }
 
 test "a pasted space doesn't hide a late route" with test_tabs {
   space = each("\u{a0}", "\u{202f}", "\u{2009}")
@@ -28,9 +28,7 @@ test "pasted text is read, and a slider leaves the rest of it as it was typed" w
   tab = open_with("{above}gain −6\u{a0}dB")
   expect tab.texts(css(".problems li")) == []
   expect tab.texts(css("tbody tr")) == ["direct 64 4 ms none"]
-  tab.type("Pitch in hertz", "750")
-  tab.press("enter")
-  expect tab.texts(css(".legend .main > :nth-child(2)")) == ["−9 dB"]
+  expect levels_at(tab, 750, only: ".main") == ["−9 dB"]
   tab.press_in("gain in dB", "right")
   expect tab.value("Sketch") == "{above}gain -5.5 dB"
 }

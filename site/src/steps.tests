@@ -14,3 +14,14 @@ pub fn write(tab: BrowserTab, text: Str) {
 }
 
 pub fn heading(tab: BrowserTab) -> Text { tab.texts(css("#point")).join("") }
+
+pub fn choose_pitch(tab: BrowserTab, hertz: Int) {
+  tab.type("Pitch in hertz", "{hertz}")
+  tab.press("enter")
+}
+
+// What the dial reads at a pitch, for every signal or just for the rows that `only` selects.
+pub fn levels_at(tab: BrowserTab, hertz: Int, only: Str = "li") -> List<Text> {
+  choose_pitch(tab, hertz)
+  tab.texts(css(".legend {only} > :nth-child(2)"))
+}

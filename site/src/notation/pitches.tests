@@ -2,7 +2,7 @@ import ../examples { Example }
 import ../signal/chain { Effect }
 import ../signal/filter { Shape }
 import ../signal/response { Tone, response }
-import ./reading { crossover, problems, sketch_of }
+import ./reading { crossover, gain_for, problems, sketch_of }
 import ./words { Word }
 
 const bad_name = "1: A pitch's name is one to 20 letters from a to z. Try “let edge 750 Hz”."
@@ -57,7 +57,7 @@ fn effects(text: Str) -> List<Effect> {
 test "any filter takes a name in place of its pitch, with the let above it or below" (
   shape: Shape,
 ) {
-  rest = if shape is :peak | :lowshelf | :highshelf { "q 2 -6 dB" } else { "q 2" }
+  rest: Text = "q 2 {gain_for(shape, -6.0)}"
   name = each("edge", "EDGE", "inf")
   filter: Text = "{shape.name} {name} {rest}"
   definition: Text = "let {name.lower_ascii()} 8.05 kHz"

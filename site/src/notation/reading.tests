@@ -1,3 +1,4 @@
+import ../signal/filter { Shape }
 import ./sketch { Sketch, read_sketch }
 
 // For tests whose text has no mistakes.
@@ -11,6 +12,14 @@ pub fn sketch_of(text: Str) -> Sketch {
 pub fn problems(text: Str) -> List<Text> {
   :refused(found) = read_sketch(text) else return []
   found.map(problem => "{problem.span.line}: {problem.message}")
+}
+
+// Only these shapes take a gain, and they have to have one.
+pub fn needs_gain(shape: Shape) -> Bool { shape is :peak | :lowshelf | :highshelf }
+
+// The gain to type for a filter, which is nothing if it takes none.
+pub fn gain_for(shape: Shape, decibels: F64) -> Text {
+  if needs_gain(shape) { "{decibels} dB" } else { "" }
 }
 
 pub const hidden_block = "This name begins like a block. A “>” or a line break may be missing, or else the branch needs another name."

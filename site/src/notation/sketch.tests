@@ -5,7 +5,7 @@ import ../signal/filter { Shape }
 import ../signal/phasor { silent_level }
 import ../signal/response { Tone, response }
 import ../signal/routes { find_routes }
-import ./reading { hidden_block, problems, sketch_of }
+import ./reading { gain_for, hidden_block, problems, sketch_of }
 import ./words { Word }
 
 fn routes_in(text: Str) -> List<Text> {
@@ -33,8 +33,7 @@ test "any filter may reach half the typed rate and no further, wherever that's t
   for (excess, refusals) in [(0.0, 0), (0.001, 1)] {
     for place in 0..=5 {
       var lines: List<Text> = ["split > rate:", "split > a: b:", "", "join", "join"]
-      height = if shape is :peak | :lowshelf | :highshelf { "3 dB" } else { "" }
-      lines[2] = "{shape.name} {F64(rate) / 2.0 + excess} Hz {height}"
+      lines[2] = "{shape.name} {F64(rate) / 2.0 + excess} Hz {gain_for(shape, 3.0)}"
       lines.insert(place, "RATE {rate}")
       found = problems(lines.join("\n"))
       expect found.size == refusals and found.all(it => it.ends_with("half the sample rate."))

@@ -1,6 +1,7 @@
 import math { pi }
 import random
-import ../notation/reading { sketch_of }
+import ../notation/reading { needs_gain, sketch_of }
+import ./filter { Shape }
 
 fn level_of(text: Str, hertz: F64) -> Level {
   sketch = sketch_of(text)
@@ -102,15 +103,9 @@ test "random filters and delays beside a leak have the level that a close scan f
   var aid: Text = "delay {rng.below(51)} ms"
   for _ in 0..4 {
     pitch = min(hertz * (0.8 + 0.4 * rng.float()), F64(rate) * 0.49)
-    word =
-      ["lowpass", "highpass", "notch", "allpass", "peak", "lowshelf", "highshelf"][rng.below(7)]
-    height: Text = if word == "peak" or word.ends_with("shelf") {
-      "{rng.below(61) - 30} dB"
-    } else {
-      ""
-    }
-
-    aid.add(" > {word} {pitch} {height} q {[0.1, 0.7, 10.0, 100.0][rng.below(4)]}")
+    shape = Shape.all.filter(it => it != :bandpass)[rng.below(7)]
+    height: Text = if needs_gain(shape) { "{rng.below(61) - 30} dB" } else { "" }
+    aid.add(" > {shape.name} {pitch} {height} q {[0.1, 0.7, 10.0, 100.0][rng.below(4)]}")
   }
 
   text: Text = "rate {rate} > split > aid: {aid} > leak: lowpass 1k order 3 > join"

@@ -89,7 +89,7 @@ test "the levels are labeled where they fall" {
 }
 
 // Reads a height on the page as a level, against the labels at the side.
-fn level_at(tab: BrowserTab, y: F64) -> F64 {
+fn level_at_height(tab: BrowserTab, y: F64) -> F64 {
   ticks = tab.texts(css(".level-tick span")).map(label => number_in(label))
   graph = tab.bounding_box(css(".graph"))
   ticks[0] + (ticks[ticks.size - 1] - ticks[0]) * (y - graph.y) / graph.height
@@ -108,9 +108,9 @@ test "each target is a box, with a mark at the output's level wherever the curso
     }
 
     expect graph.y < box.y and box.y + box.height < graph.y + graph.height
-    expect level_at(tab, box.y).is_near(wanted + 4.0, 0.2)
-    expect level_at(tab, box.y + box.height).is_near(wanted - 4.0, 0.2)
-    expect level_at(tab, marks[i].y + marks[i].height / 2.0).is_near(3.0, 0.2)
+    expect level_at_height(tab, box.y).is_near(wanted + 4.0, 0.2)
+    expect level_at_height(tab, box.y + box.height).is_near(wanted - 4.0, 0.2)
+    expect level_at_height(tab, marks[i].y + marks[i].height / 2.0).is_near(3.0, 0.2)
   }
 
   expect tab.texts(css(".box-key"))

@@ -1,16 +1,11 @@
 import test_tabs { BrowserTab, css, wait }
-import ../steps { open_with, write }
+import ../steps { choose_pitch, open_with, write }
 
 with test_tabs
 
 const comb = "split > aid: delay 1 ms > leak: gain 0.5x > join"
 
 fn readings(tab: BrowserTab) -> List<Text> { tab.texts(css(".legend li")) }
-
-fn choose_pitch(tab: BrowserTab, hertz: Str) {
-  tab.type("Pitch in hertz", hertz)
-  tab.press("enter")
-}
 
 test "the notches are listed, and choosing one shows the branches opposed" {
   tab = open_with(comb)
@@ -24,7 +19,7 @@ test "the notches are listed, and choosing one shows the branches opposed" {
 
 test "a typed pitch is read out, and a hand that lags points down" {
   tab = open_with(comb)
-  choose_pitch(tab, "250")
+  choose_pitch(tab, 250)
   expect readings(tab) == ["aid 0 dB −90°", "leak −6 dB 0°", "sum +1 dB −63°"]
   expect tab.attribute(css(".hand.main line"), "x2") == "19.7"
   expect tab.attribute(css(".hand.main line"), "y2") == "39.4"
@@ -64,9 +59,9 @@ test "the pointer picks a pitch, and is drawn to a notch" {
 test "the pitch stays on the axis, even when the rate falls" {
   tab = open_with("rate 48k")
   expect tab.texts(css(".notches")) == ["No notches in the plot"]
-  choose_pitch(tab, "-3")
+  choose_pitch(tab, -3)
   expect tab.value("Pitch in hertz") == "50"
-  choose_pitch(tab, "20000")
+  choose_pitch(tab, 20_000)
   write(tab, "rate 8k")
   expect tab.value("Pitch in hertz") == "4000"
 }

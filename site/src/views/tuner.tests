@@ -1,6 +1,6 @@
 import test_tabs { BrowserTab, css, wait }
 import ../notation/reading { crossover }
-import ../steps { heading, open_with, write }
+import ../steps { heading, levels_at, open_with, write }
 
 with test_tabs
 
@@ -66,12 +66,6 @@ test "a target slides past its neighbor and no lower than 100 Hz, and a toleranc
   tab.press_in("Sketch", "up")
   tab.press_in("tolerance", "home")
   expect tab.value("Sketch") == "tolerance 0.1 dB\ntarget 1k 0 dB > target 102 Hz 10 dB"
-}
-
-fn levels_at(tab: BrowserTab, hertz: Int) -> List<Text> {
-  tab.type("Pitch in hertz", "{hertz}")
-  tab.press("enter")
-  tab.texts(css(".legend li > :nth-child(2)"))
 }
 
 fn go_to_end_of_first_line(tab: BrowserTab) {

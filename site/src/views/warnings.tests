@@ -1,19 +1,13 @@
 import random
 import test_tabs { BrowserTab, css }
-import ../notation/reading { sketch_of }
+import ../notation/reading { gain_for, sketch_of }
 import ../signal/filter { Shape }
 import ../signal/response { Tone, response }
-import ../steps { heading, open_with, write }
+import ../steps { heading, levels_at, open_with, write }
 
 with test_tabs
 
 fn warned_lines(tab: BrowserTab) -> List<Text> { tab.texts(css(".warnings li b")) }
-
-fn level_at(tab: BrowserTab, hertz: Int) -> List<Text> {
-  tab.type("Pitch in hertz", "{hertz}")
-  tab.press("enter")
-  tab.texts(css(".legend .main > :nth-child(2)"))
-}
 
 test "a filter at half the rate is warned of wherever the cursor is, until the rate is raised" {
   tab = open_with("gain 3 dB\npeak 8 kHz 12 dB q 2")
@@ -25,9 +19,9 @@ test "a filter at half the rate is warned of wherever the cursor is, until the r
   }
 
   tab.press("ctrl+end")
-  for hertz in [100, 7900, 8000] { expect level_at(tab, hertz) == ["+3 dB"] }
+  for hertz in [100, 7900, 8000] { expect levels_at(tab, hertz, only: ".main") == ["+3 dB"] }
   write(tab, "rate 32 kHz\ngain 3 dB\npeak 8 kHz 12 dB q 2")
-  expect warned_lines(tab) == [] and level_at(tab, 8000) == ["+15 dB"]
+  expect warned_lines(tab) == [] and levels_at(tab, 8000, only: ".main") == ["+15 dB"]
 }
 
 test "the warning is of the filters, and not of a let, a target or a mistake" {
@@ -79,7 +73,7 @@ test "just the filters that treat all pitches alike are warned of, of any kind a
   half = F64(rate) / 2.0
   var lines: List<Text> = ["let top {half}"], flat = List<Text>(), depth = 0
   for shape in Shape.all {
-    rest = if shape is :peak | :lowshelf | :highshelf { "9 dB" } else { "" }
+    rest = gain_for(shape, 9.0)
     for hertz in [half, half - 0.001, half, 1000.0] {
       if depth < 8 and rng.chance(0.3) {
         lines.push(["split > a:", "split > a: b:", "split > a: b: mute"][rng.below(3)])
