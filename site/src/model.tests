@@ -193,27 +193,16 @@ test "branches that are plotted together have different colors" (seed: u32) {
   }
 }
 
-test "wherever only spaces or marks part a phrase from the next branch's name, it's refused" (
-  seed: u32,
-) {
+// A random sketch, cut before each branch's name, without the separator that was there.
+pub fn cut_before_branch_names(seed: u32) -> List<(Text, Text)> {
   (draft, _) = drafted(seed)
+  var cuts = List<(Text, Text)>()
   for i, stop in draft.stops {
     if draft.text[stop.cursor - 1] != ':' { continue }
-    (head, tail) = (draft.text[..draft.stops[i - 1].cursor], draft.text[stop.start..])
-    line = head.lines().size
-    for gap in [" ", "\t", "  \t ", ",", ", ", ";", " ; "] {
-      text: Text = "{head}{gap}{tail}"
-      for typed in [text, text.upper_ascii()] {
-        // A name needs nothing after it, since its colon ends it.
-        if head.ends_with(":") {
-          expect read_sketch(typed) is :accepted(_)
-        } else {
-          expect read_sketch(typed) is :refused(found)
-            and found.filter(it => it.message.contains("“>”")).map(it => it.span.line) == [line]
-        }
-      }
-    }
+    cuts.push((draft.text[..draft.stops[i - 1].cursor], draft.text[stop.start..]))
   }
+
+  cuts
 }
 
 // Every character of Unicode's category Zs.

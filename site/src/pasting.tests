@@ -1,21 +1,7 @@
 // Text from a document has spaces that aren't plain ones, and the page itself prints minus signs.
 import test_tabs { css }
-import ./notation/reading { hidden_block, problems }
-import ./steps { levels_at, open_with, write }
-
-test "a pasted space doesn't hide a late route" with test_tabs {
-  space = each("\u{a0}", "\u{202f}", "\u{2009}")
-  tab = open_with("budget 2 ms\nsplit\naid: delay{space}4 ms leak:\njoin")
-  expect tab.texts(css(".problems li")) == ["Line 3 {hidden_block}"]
-  write(tab, "budget 2 ms\nsplit\naid: delay{space}4 ms > leak:\njoin")
-  expect tab.texts(css(".verdict")) == ["1 route is over the budget of 2 ms (32 samples): aid"]
-  expect tab.texts(css("tbody tr"))[0] == "aid 64 4 ms 32 samples over"
-}
-
-test "nor any other block, and nor does a minus sign" {
-  line = each("a: invert\u{a0}b:", "a:\u{a0}delay 4 ms b:", "a: gain−6 dB b:", "split−band aid:")
-  expect problems("split\n{line}\njoin") == ["2: {hidden_block}"]
-}
+import ./notation/reading { problems }
+import ./steps { levels_at, open_with }
 
 test "a minus sign makes no arrow, and a character of no width isn't a space" {
   expect problems("gain 3 dB −> invert") == ["1: “-” can't be read here. Try “gain 12 dB”."]

@@ -104,20 +104,6 @@ test "a let has a filter's limits, and isn't blamed for a mistake in the rate" {
     == ["1: The rate is a whole number of hertz, from 8 kHz to 192 kHz."]
 }
 
-test "a filter with a named pitch can't pass for the start of a branch's name" (shape: Shape) {
-  for gap in [" ", "\t", "\r", " \u{c} "] {
-    expect problems("split\nlow: {shape.name} Edge{gap}high:\njoin\nlet edge 1k") == [
-      "2: This name begins like a block. A “>” or a line break may be missing, or else the branch needs another name.",
-    ]
-  }
-}
-
-test "but a name that hides no filter is still a name" {
-  expect problems("split > lowpass edge high: let it through: let: join") == []
-  expect problems("let edge 1k > split > edge: notch edge: lowpass edgy band: gain edge up: join")
-    == []
-}
-
 fn expect_flat(text: Str) {
   sketch = sketch_of(text)
   for hertz in 10..sketch.rate / 2 by 10 {

@@ -1,4 +1,5 @@
 import ../signal/filter { Shape }
+import ../signal/routes { find_routes }
 import ./sketch { Sketch, read_sketch }
 
 // For tests whose text has no mistakes.
@@ -14,6 +15,12 @@ pub fn problems(text: Str) -> List<Text> {
   found.map(problem => "{problem.span.line}: {problem.message}")
 }
 
+// Each route's name and its delay in samples.
+pub fn routes_in(text: Str) -> List<Text> {
+  sketch = sketch_of(text)
+  find_routes(sketch.stages, sketch.rate, none).all.map(route => "{route.name()} {route.samples}")
+}
+
 // Only these shapes take a gain, and they have to have one.
 pub fn needs_gain(shape: Shape) -> Bool { shape is :peak | :lowshelf | :highshelf }
 
@@ -21,8 +28,6 @@ pub fn needs_gain(shape: Shape) -> Bool { shape is :peak | :lowshelf | :highshel
 pub fn gain_for(shape: Shape, decibels: F64) -> Text {
   if needs_gain(shape) { "{decibels} dB" } else { "" }
 }
-
-pub const hidden_block = "This name begins like a block. A “>” or a line break may be missing, or else the branch needs another name."
 
 pub const crossover = "let edge 1 kHz\nsplit\nlow: lowpass edge lr4\nhigh: highpass edge lr4\njoin"
 

@@ -1,17 +1,8 @@
 import random
 import ../examples { Example }
-import ../signal/chain { blocks_in }
 import ../signal/filter { Shape }
-import ../signal/phasor { silent_level }
-import ../signal/response { Tone, response }
 import ../signal/routes { find_routes }
-import ./reading { gain_for, hidden_block, problems, sketch_of }
-import ./words { Word }
-
-fn routes_in(text: Str) -> List<Text> {
-  sketch = sketch_of(text)
-  find_routes(sketch.stages, sketch.rate, none).all.map(route => "{route.name()} {route.samples}")
-}
+import ./reading { gain_for, problems, routes_in, sketch_of }
 
 test "every example reads" (example: Example) { expect problems(example.source) == [] }
 
@@ -64,72 +55,6 @@ test "one mistake is blamed once" {
   expect problems("split\nsplit\na:\njoin\njoin")
     == ["2: Begin a branch first, with a name such as “aid:”."]
   expect problems("split\njoin") == ["2: A split needs a branch before its join, such as “aid:”."]
-}
-
-test "a name that begins like a block is the only mistake on its line" {
-  line = each(
-    "aid: lowpass 9 kHz leak:",
-    "a: INVERT b:",
-    "a: gain6dB b:",
-    "a: split low:",
-    "delay 4 ms:",
-    "notch2: gain 3 dB",
-    "split-band aid:",
-    "aid: target 1k 6 dB leak:",
-    "tolerance 2:",
-    "aid: let edge 1k leak:",
-  )
-  expect problems("split\n{line}\njoin") == ["2: {hidden_block}"]
-}
-
-test "other names may use the notation's words" {
-  text = "split\ndelay path: delay 1 ms\nlowpass:\nband 2:\nhigh gain:\ninvert:\nmuted 2:\njoin"
-  expect routes_in(text)
-    == ["delay path 16", "lowpass 0", "band 2 0", "high gain 0", "invert 0", "muted 2 0"]
-  expect routes_in("split\ntarget: gain 6 dB\njoin\ntarget 1k 6 dB") == ["target 0"]
-  expect routes_in("split > split-band: mute : 2 ms delay: join")
-    == ["split-band 0", "mute 0", "2 ms delay 0"]
-}
-
-test "a comma or a semicolon can't stand in for a “>”" {
-  crossover = "let edge 1k\nsplit\nlow: lowpass edge, high: highpass edge\njoin"
-  expect problems(crossover) == ["3: {hidden_block}"]
-  mended = sketch_of(crossover.replace(",", " >"))
-  expect response(mended.stages, Tone { hertz: 1000.0, rate: 16_000 }).decibels() <= silent_level
-  for line in [
-    "a: invert, b:", "a: mute;b:", "a: delay, 4 ms b:", "a:, invert b:", "a: invert,,:",
-  ] {
-    expect problems("split\n{line}\njoin") == ["2: {hidden_block}"]
-  }
-}
-
-const name_pieces = [",", ";", " ", "\u{a0}", "b", "耳", "-", ".", "2", "join"]
-
-test "that's so after every phrase, whatever the next branch is called" (picks: List<u8>) {
-  drawn =
-    picks[..min(picks.size, 4)].map(pick => name_pieces[Int(pick) % name_pieces.size]).join("")
-  name = if drawn.is_blank() { "b" } else { drawn }
-  named: List<Text> = Shape.all.map(shape => "{shape.name} pitch")
-  for phrase in Word.all.map(word => Text(word.example)) + named {
-    for mark in [",", ";", " , ", ";\u{2009}"] {
-      expect problems("let pitch 1k > split\na: {phrase}{mark}{name}:\njoin")
-        == ["2: {hidden_block}"]
-    }
-  }
-}
-
-test "but a name may have one" {
-  expect routes_in("split\nlow, mid:\ndelay path, left:\nsplit-band:\njoin")
-    == ["“low, mid” 0", "“delay path, left” 0", "split-band 0"]
-  expect routes_in("let edge 1k > split > ,: ;;: a;b: mute,: notch edge;: join")
-    == ["“,” 0", ";; 0", "a;b 0", "“mute,” 0", "notch edge; 0"]
-}
-
-test "two marks at the end of a name are another word, but other marks and misspellings pass" {
-  expect problems("split\nmute,,:\njoin") == ["2: {hidden_block}"]
-  text = "let edge 1k\nsplit\ninvert/leak:\ninvret leak:\nlowpass egde, leak:\njoin"
-  expect routes_in(text) == ["invert/leak 0", "invret leak 0", "“lowpass egde, leak” 0"]
-  expect blocks_in(sketch_of(text).stages) == []
 }
 
 test "targets are kept by rising pitch, wherever they stand" {

@@ -23,13 +23,6 @@ test "each word's example reads, and a filter has the shape that it names" (word
   if tuning(word.example) is some(found) { expect found.shape.name == word.name }
 }
 
-test "no phrase can pass for the start of a name, however it's spaced" (word: Word) {
-  // A pitch's name has to be set off by spaces.
-  for phrase in [Text(word.example), word.example.replace(" ", "").replace("edge", " edge ")] {
-    for gap in [" ", "\t", "\r", "\u{c}"] { expect complaint("{phrase}{gap}leak:").contains("“>”") }
-  }
-}
-
 test "amounts reach their places" {
   expect said("Rate 44.1k") == :rate(44_100)
   expect said("budget 6.1 ms") == :budget(nanoseconds(6_100_000))

@@ -44,17 +44,6 @@ test "a budget from a calculator counts to its last digit" {
   expect verdict(tab) == "Every route is within the budget of 1.3333334 ms (64 samples)."
 }
 
-test "a forgotten arrow is a mistake, and doesn't hide a late route" {
-  tab = open_with("budget 3 ms\nsplit\naid: delay 4 ms leak: lowpass 1 kHz\njoin")
-  expect tab.texts(css(".problems li")) == [
-    "Line 3 This name begins like a block. A “>” or a line break may be missing, or else the branch needs another name.",
-  ]
-  expect tab.texts(css(".out-of-date")) == ["Out of date until line 3 is mended."]
-  write(tab, "budget 3 ms\nsplit\naid: delay 4 ms > leak: lowpass 1 kHz\njoin")
-  expect rows(tab) == ["aid 64 4 ms 16 samples over", "leak 0 0 ms 48 to spare"]
-  expect verdict(tab) == "1 route is over the budget of 3 ms (48 samples): aid"
-}
-
 test "every late route is named, even one on a later page of the table" {
   tab = open_with("budget 3 samples\n" + "split > a: b: delay 1 sample > join\n".repeat(5))
   late = ["abbbb", "babbb", "bbabb", "bbbab", "bbbba", "bbbbb"]
