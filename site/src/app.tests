@@ -49,7 +49,7 @@ test "at 1280 by 800, a six-band aid has both verdicts and a tall plot in the wi
   }
 }
 
-test "a prescription fits a phone too" {
+test "a six-band aid with a prescription fits a phone" {
   tab = open_with(six_bands)
   tab.resize(360, 740)
   expect not tab.overflows_horizontally(css("html"))

@@ -6,7 +6,7 @@ test "wherever a link is cut, or loses a character, it's damaged" (text: Text) {
   }
 }
 
-test "so it is if any character is changed to any other" {
+test "a link is damaged if any character is changed to any other" {
   // Base64 ends differently for each of three sizes, and its last character can have spare bits.
   whole = fragment_for(each("", "# a", "mute", "mute\n", "delay 4 ms > gain 20 dB # 耳?>>>"))
   for at in 0..whole.size {
@@ -17,6 +17,6 @@ test "so it is if any character is changed to any other" {
   }
 }
 
-test "any other fragment is passed over" {
+test "a fragment that isn't a sketch's link is passed over" {
   expect read_fragment(each("", "source", "sketch", "part=1.2")) == :unrelated
 }

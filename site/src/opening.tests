@@ -56,7 +56,7 @@ test "a link asks before it replaces a saved sketch" {
   expect linked.value("Sketch") == "gain 3 dB"
 }
 
-test "the question warns that a reload ends that tab's chance to undo" {
+test "the question before a sketch is replaced warns that a reload ends that tab's chance to undo" {
   first = open_with("gain 3 dB")
   linked = open_tab("/#sketch={codec.base64_url("mute")}")
   expect linked.has_text(
@@ -124,7 +124,7 @@ test "a link from before they were checked still opens" {
   expect open_tab("/#{fragment}").value("Sketch") == text
 }
 
-test "a link is damaged too by a character that means something in an address" {
+test "a link is damaged by a character that means something in an address" {
   tab = open_with("gain 3 dB > mute")
   fragment = copy_fragment(tab)
   write(tab, "invert")

@@ -11,7 +11,7 @@ test "a sketch is still there after a reload" {
   expect tab.value("Sketch") == "gain 3 dB" and tab.texts(css(".block")) == ["gain +3 dB"]
 }
 
-test "so is one with a mistake, and nothing is drawn for it" {
+test "a sketch with a mistake is still there after a reload, and nothing is drawn for it" {
   tab = open_with("lowpass 99 kHz")
   tab.reload()
   expect tab.value("Sketch") == "lowpass 99 kHz"

@@ -81,7 +81,7 @@ test "a plot lists each notch that a leak makes, and no others" {
   expect_notches_as_scanned(aid_and_leak(edit rng, each("", "invert")))
 }
 
-test "so it does beside narrow filters that are tuned close together" {
+test "a plot lists just the scanned notches beside narrow filters that are tuned close together" {
   var rng = random.new(u32(each(0..40)))
   (shape, pitch) = (each("notch", "peak -20 dB", "allpass"), 500 + rng.below(2500))
   pair: List<Text> =
@@ -105,7 +105,7 @@ fn filter_near(half: F64, edit rng: Rng) -> Text {
   }
 }
 
-test "so it does just under half the rate" {
+test "a plot lists just the scanned notches of filters that are tuned close to half the rate" {
   var rng = random.new(u32(each(0..120)))
   rate = [8000, 11_025, 16_000, 48_000, 192_000][rng.below(5)]
   filters = List.filled_by(1 + rng.below(3), _ => filter_near(F64(rate) / 2.0, edit rng))
@@ -113,7 +113,7 @@ test "so it does just under half the rate" {
   expect_notches_as_scanned("rate {rate} > split > aid: {aid} > leak: join")
 }
 
-test "even with no filter that's tuned near there" {
+test "a plot lists the notches close to half the rate, even with no filter tuned near there" {
   aid: Text = each(
     "lowpass 1k > gain {each(60, 80, 100, 120)} dB",
     "lowpass 3k lr4 > gain 120 dB > invert",

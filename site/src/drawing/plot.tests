@@ -102,7 +102,7 @@ test "notches just under half the rate are listed and drawn" {
   }
 }
 
-test "that goes to within a hundredth of a hertz, but a null at half the rate has only one side" {
+test "a notch is listed a hundredth of a hertz from half the rate, but a null at half isn't" {
   found = plot_of("split > a: allpass 7999.99 order 4 > b: invert > join").notches
   expect found.size == 1 and found[0].hertz.is_near(7999.99, 1e-6)
   expect plot_of(each("split > a: delay 1 sample > b: join", "lowpass 7.99k lr8")).notches == []

@@ -29,7 +29,7 @@ test "a mistake in a let is refused at its line" {
   expect problems(text) == [problem]
 }
 
-test "a name is one to 20 letters" {
+test "a pitch's name is one to 20 letters" {
   for name in ["a", "Z", "a".repeat(20), "lowpas", "inf", "nan", "e"] {
     expect problems("let {name} 500") == []
   }
@@ -41,7 +41,7 @@ test "a name is one to 20 letters" {
   expect problems(each("let f1", "let f1k")) == [bad_name]
 }
 
-test "it isn't a word or a unit of the notation" {
+test "a pitch's name isn't a word or a unit of the notation" {
   units = ["hz", "khz", "k", "db", "x", "ms", "sample", "samples", "q", "order", "lr"]
   for name in Word.all.map(word => word.name) + units {
     expect problems("let {name.upper_ascii()} 500")
@@ -66,7 +66,7 @@ test "any filter takes a name in place of its pitch, with the let above it or be
     == effects("rate 32k > {shape.name} 8.05 kHz {rest}")
 }
 
-test "a name goes straight after a filter's word, and nowhere else" {
+test "a pitch's name goes straight after a filter's word, and nowhere else" {
   (line, problem) = each(
     ("lowpass edge", "No pitch is named “edge”. Add a line such as “let edge 750 Hz”."),
     ("lowpass a kHz", "“khz” can't be read here. Try “lowpass 1 kHz”."),
@@ -116,7 +116,7 @@ test "a named crossover is flat at every pitch, wherever it's tuned" {
   expect_flat(crossover.replace("1 kHz", each("1 kHz", "2 kHz")))
 }
 
-test "so is the three-band example, with its gains at 0 dB" {
+test "the three-band example is flat at every pitch, with its gains at 0 dB" {
   var text = Example.three_bands.source.replace("700 Hz", each("700 Hz", "500 Hz", "1 kHz"))
   for gain in [3, 14, 25] { text = text.replace("gain {gain} dB", "gain 0 dB") }
   expect_flat(text)

@@ -110,7 +110,7 @@ test "a sketch that's too large is refused, and not cut short" {
     == ["13: Splits go at most 12 deep."]
 }
 
-test "so is one whose routes' names would take too long to draw" {
+test "a sketch whose routes' names would take too long to draw is refused" {
   text: Text = "split > {"a".repeat(5000)}: {"b".repeat(5000)}: join\n"
   expect problems(text) == []
   expect problems(text.repeat(10))

@@ -25,7 +25,7 @@ test "each block sounds as it's plotted" {
   if word is not (:split | :join) { expect_heard_as_plotted(word.example) }
 }
 
-test "so do odd orders, and filters at exactly half the rate" {
+test "odd orders, and filters at exactly half the rate, sound as they're plotted" {
   expect_heard_as_plotted(
     each(
       "lowpass 2k order 3",
@@ -38,7 +38,7 @@ test "so do odd orders, and filters at exactly half the rate" {
   )
 }
 
-test "so does a join of many branches" {
+test "a join of many branches sounds as it's plotted" {
   bands: List<Text> = List.filled_by(16, i => "band {i}: delay {i} samples\n")
   expect_heard_as_plotted("split\n{bands.join("")}join")
 }

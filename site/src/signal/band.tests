@@ -86,7 +86,7 @@ test "a peak of 30 dB with q 100 is measured, however near it is to half the rat
   expect is_about(level_of("peak {8000.0 - 10.0.powi(-each(1..=13))} 30 dB q 100", 8000.0), 0.0)
 }
 
-test "so is a response that's very steep, or that ripples because of its filters alone" {
+test "a response that's very steep, or that ripples because of its filters alone, is measured" {
   text: Text = each(
     "highpass 4k lr8 > gain 105 dB\n".repeat(20),
     "notch 1k q 0.1 > gain 33 dB\n".repeat(30),

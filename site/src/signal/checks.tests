@@ -26,7 +26,7 @@ test "a difference that just reaches the tolerance is met" {
   expect verdict_on(checks_of("{text} / tolerance 5.1 dB")) == :all_met
 }
 
-test "so it is at every tolerance, and a tenth more is missed" {
+test "at every tolerance, a difference that just reaches it is met, and a tenth more is missed" {
   for tenths in 1..=400 {
     (allowed, more) = ((F64(tenths) / 10.0).to_fixed(1), (F64(tenths + 1) / 10.0).to_fixed(1))
     met: Text = "target 200 {allowed} dB / target 300 -{allowed} dB"

@@ -90,7 +90,7 @@ test "a filter with a q follows the cookbook" {
   expect_curve(shape, "", (tuned, tone) => cookbook(shape, tuned, 0.5.sqrt(), 0.0, tone))
 }
 
-test "so does a peak or a shelf, at any height" {
+test "a peak or a shelf follows the cookbook, at any height" {
   shape = each(Shape.peak, Shape.lowshelf, Shape.highshelf)
   (q, height) = (each(0.1, 0.5, 2.0, 100.0), each(-120.0, -9.0, 0.0, 12.5, 120.0))
   expect_curve(shape, "{height} dB q {q}", (tuned, tone) => cookbook(shape, tuned, q, height, tone))

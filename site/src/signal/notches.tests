@@ -23,7 +23,7 @@ test "a dip is a notch once it's 6 dB deep" {
   expect notches_in("peak 1k -5.98 dB q 4").is_empty()
 }
 
-test "it has to be that deep on both sides" {
+test "a dip has to be 6 dB deep on both sides to be a notch" {
   // The shelf lowers the dip by about 4 dB, and one of its sides by 8.
   shelf = each("lowshelf 1k -8 dB", "highshelf 1k -8 dB")
   expect notches_in("{shelf} > peak 1k -8 dB q 1").is_empty()

@@ -27,7 +27,7 @@ test "what's left of two opposite tones is dropped only under a trillionth of ei
   expect mix([tone, tone.opposite(), tone.scaled(0.9e-12)]) == silence
 }
 
-test "multiplying and dividing" {
+test "multiplying adds two tones' phases, and dividing undoes it" {
   (a, b) = (Phasor { re: 1.0, im: 2.0 }, Phasor { re: 2.0, im: -2.0 })
   expect a.times(b) == Phasor { re: 6.0, im: 2.0 }
   expect a.times(b).over(b) == a

@@ -111,7 +111,7 @@ test "the part at the cursor can be read, on every line of a large sketch" {
   }
 }
 
-test "so it can in a very long or very tall sketch, and in a window of another size" {
+test "the part at the cursor can be read in a very long or tall sketch, and after a resize" {
   set_time_limit(120s)
   bands: List<Text> = List.filled_by(60, i => "band {i}: invert\n")
   tab = open_with(each(Text("gain 1 dB\n".repeat(200)), "split\n{bands.join("")}join"))

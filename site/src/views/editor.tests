@@ -20,7 +20,7 @@ test "a target at the cursor is marked, until the pointer plots something else" 
   expect tab.texts(css(".is-marked")).join("") == "gain1dB"
 }
 
-test "so is a let" {
+test "a let at the cursor is marked" {
   expect open_with("invert\nlet edge 1k").texts(css(".is-marked")) == ["let edge", "1k"]
 }
 
@@ -114,7 +114,7 @@ test "whatever has moved the cursor, typing goes on at the part that's plotted" 
   expect heading(tab) == plotted and tab.count(css(".stale")) == 0
 }
 
-test "but a click in the text goes where it's aimed, and a selection outlasts the focus" {
+test "a click in the text goes where it's aimed, and a selection outlasts the focus" {
   tab = open_with("gain 3 dB\ninvert")
   tab.press("up")
   tab.type("gain in dB", "100")

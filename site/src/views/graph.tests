@@ -48,7 +48,7 @@ test "the plot can be kept at the output while an earlier block is tuned" {
   expect read_curve(tab).all(((_, level)) => level.is_near(10.0, 0.01))
 }
 
-test "the other tabs draw the phase and the group delay" {
+test "the Phase and Group delay tabs draw a delay's phase and its length" {
   tab = open_with("delay 1 sample")
   tab.click("Phase")
   for (hertz, degrees) in read_curve(tab) {

@@ -86,7 +86,7 @@ test "the keyboard reaches every notch, and not just those that are listed" {
   }
 }
 
-test "it reaches the dial's explanation too" {
+test "the keyboard reaches the dial's explanation" {
   tab = open_with(comb)
   tab.press_in("Pitch in hertz", "tab")
   wait(1s)

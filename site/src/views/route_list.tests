@@ -75,7 +75,7 @@ test "no late route's name is split across two lines" {
   }
 }
 
-test "unless it's longer than a line" {
+test "a late route's name that's longer than a line wraps, and doesn't overflow" {
   tab = open_with("budget 0 ms > split > {"very ".repeat(40)}late: delay 1 ms > join")
   expect tab.bounding_box(css(".verdict .route")).height > 24.0
   expect not tab.overflows_horizontally(css(".verdict"))
@@ -103,7 +103,7 @@ test "pointing at a route lights it in the diagram" {
   expect tab.count(css(".lit")) == 7
 }
 
-test "so does reaching it with Tab" {
+test "reaching a route with Tab lights it in the diagram" {
   tab = open_with("split > aid: mute > leak: join")
   tab.focus(role(:button, "Samples"))
   for (keys, wires) in [("tab", 5), ("tab", 4), ("shift+tab", 5), ("shift+tab", 7)] {

@@ -112,7 +112,7 @@ fn levels(tab: BrowserTab) -> Text {
   tab.texts(css(".targets tbody tr > :nth-child(3)")).join(" ").replace(" dB", "")
 }
 
-test "its crossovers are named, and moving the lower one makes 500 Hz too strong" {
+test "the three-band example names its crossovers, and moving the lower makes 500 Hz too strong" {
   tab = open_with(Example.three_bands.source)
   expect tab.texts(css(".block.filter")) == [
     "lowpass lower 700 Hz lr4", "allpass higher 2.5 kHz", "highpass lower 700 Hz lr4",

@@ -39,11 +39,11 @@ test "on a target or a tolerance, even inside a branch, the plot is of the outpu
   }
 }
 
-test "so it is when there's nothing but a prescription" {
+test "with nothing but a prescription, the plot is of the output" {
   expect heading(open_with("target 1k 0 dB")) == "Response at the output"
 }
 
-test "so it is on a let, even inside a branch" {
+test "on a let, even inside a branch, the plot is of the output" {
   tab = open_with("split\na: gain 6 dB\nlet edge 1k\nb: join")
   for point in ["at the output", "after the gain in a"] {
     for key in ["up", "end"] { tab.press(key) }
@@ -170,7 +170,7 @@ test "the rate has no slider" {
   expect open_with("gain 3 dB\nrate 32 kHz").count(css("input[type=range]")) == 0
 }
 
-test "its range outlasts a drag, a pause, another slider and Undo" {
+test "a slider's range outlasts a drag, a pause, another slider and Undo" {
   tab = open_with("peak 10 Hz 70 dB")
   tab.point_at("gain in dB", 60.0, 10.0)
   tab.pointer_down()
@@ -185,7 +185,7 @@ test "its range outlasts a drag, a pause, another slider and Undo" {
   expect after_pressing(tab, "gain in dB", "end") == "peak 8 kHz 70 dB"
 }
 
-test "but not a move to another number, or the typing of one" {
+test "a slider's range shrinks when the cursor moves to another number, or one is typed" {
   tab = open_with("delay 4 ms\ndelay 40 ms")
   expect after_pressing(tab, "time", "left") == "delay 4 ms\ndelay 39.875 ms"
   tab.press_in("Sketch", "up")
@@ -196,7 +196,7 @@ test "but not a move to another number, or the typing of one" {
   expect after_pressing(tab, "time", "end") == "delay 15 ms"
 }
 
-test "nor an Undo that gives the slider another kind of number" {
+test "a slider's range shrinks when Undo gives it another kind of number" {
   tab = open_with("delay 4 ms")
   wait(1s)
   write(tab, "gain -60 dB")

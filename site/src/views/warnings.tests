@@ -47,7 +47,7 @@ test "each filter on a line has its own warning, even if it's muted, until there
   expect tab.texts(css(".problems li b")) == ["Line 6"] and warned_lines(tab) == []
 }
 
-test "it isn't a mistake, so nothing is gray and the sliders work" {
+test "a warning isn't a mistake, so nothing is gray and the sliders work" {
   tab = open_with("highshelf 8 kHz 12 dB")
   tab.resize(each(1280, 390), 800)
   expect warned_lines(tab) == ["Line 1"]
